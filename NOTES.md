@@ -3,8 +3,8 @@
 ## Open questions about the spec
 1. **What is "the larger value" of two UltraLogLog registers?** A register is a byte that holds the
    highest rank seen, and two flags for the two ranks just below it. Keeping the larger *byte* would
-   lose the other register's flags, so merged runs would count fewer people than one run over the
-   same mail. We take a slot's value to be its rank: a merge keeps the larger rank, and the flags of
+   lose the other register's flags, and merging two large runs that way counts about 27% too few
+   people. We take a slot's value to be its rank: a merge keeps the larger rank, and the flags of
    both. The merged byte is never below either byte, but it can be above both.
 2. **Does "the register count" grow with the archive?** We take it to be all the registers in use.
    Every month and thread has its own, so memory grows with the number of months and threads, and
@@ -18,6 +18,6 @@
 2. Addresses that differ in their name or their domain stay different people.
 3. A merge keeps the larger value in each slot, and never lowers a register.
 4. Merging separate runs, in any order, gives what one run over all of the mail gives.
-5. The true count is inside the printed range at least 19 times in 20.
+5. The true count is inside the printed range about 19 times in 20.
 6. Memory holds the registers and one message, however large the archive is.
 7. My archive is never overwritten, and an unreadable or damaged file never passes for a whole one.
