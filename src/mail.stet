@@ -1,0 +1,110 @@
+// Reads from a message's header who wrote it, to whom, when, and in which thread.
+import xxh
+import zone
+import extra/mbox
+import extra/mime { Headers }
+import ./address
+
+// The hash of a normalized address. Saved registers depend on it, so it must never change.
+pub type Person = u64
+
+// A thread keeps its ID and its subject, so both are cut short to keep its size fixed.
+pub const max_label_bytes = 200
+
+pub type Label = Text where it.size <= max_label_bytes
+
+pub data Mail {
+  senders: List<Person>,
+  recipients: List<Person>,
+  sent_at: Moment?,
+  thread: Label?,  // the ID of the message that began the thread
+  subject: Label,
+}
+
+pub fn Mail.read(message: mbox.Message) -> Mail {
+  headers = Headers.parse(message.bytes)
+  list = mailing_list(headers)
+  Mail {
+    senders: senders(headers, list),
+    recipients: (people(headers, "to") + people(headers, "cc") + people(headers, "bcc")).filter(
+      person => person != list
+    ),
+    sent_at: date(headers) else message.received_at,
+    thread: thread_id(headers).map(id => id_label(id)),
+    subject: (headers.get_text("subject") else "").trim().first_bytes(max_label_bytes),
+  }
+}
+
+// Returns none for an empty address, such as a bounce's `<>`.
+pub fn person(written: Str) -> Person? {
+  normal = address.normalize(unmasked(written).char_list())
+  if normal.is_empty() { return none }
+
+  var text = ""
+  for c in normal { text.push_char(c) }
+  xxh.xxh64(text)
+}
+
+// Mailman's public archives write ann@example.org as "ann at example.org".
+fn unmasked(written: Str) -> Text {
+  if written.has('@') { return written }
+
+  at = written.lower_ascii().find_bytes(" at ") else return written
+  "{written[..at]}@{written[at + " at ".size..]}"
+}
+
+fn people(headers: Headers, field: Str) -> List<Person> {
+  headers.get_all(field)
+    .flat_map(value => mime.parse_mailboxes_lossy(value))
+    .filter_map(mailbox => person(mailbox.address))
+}
+
+// The address of the list that passed the message on (RFC 2369), which isn't a person.
+fn mailing_list(headers: Headers) -> Person? {
+  for link in mime.parse_message_ids(try headers.get("list-post")) {
+    if link.lower_ascii().strip_prefix("mailto:") is some(rest) { return person(rest.cut('?').0) }
+  }
+
+  none
+}
+
+// To pass DMARC, a list may put itself in From, and move the author to one of the other fields.
+fn senders(headers: Headers, list: Person?) -> List<Person> {
+  from = people(headers, "from")
+  if not from.any(sender => sender == list) { return from }
+
+  for field in ["x-original-from", "reply-to"] {
+    if people(headers, field).first_where(author => author != list) is some(author) {
+      return [author]
+    }
+  }
+
+  from
+}
+
+fn date(headers: Headers) -> Moment? {
+  parsed = try zone.parse_email_date((try headers.get("date")).utf8_lossy())
+  if parsed.offset is not none { return parsed.moment() }
+
+  written = parsed.local_time()
+  written.date.at(written.time)  // With no zone that we know, it's taken as UTC.
+}
+
+// Each message has to name its thread by itself, since following a chain of replies would mean
+// remembering every message.
+fn thread_id(headers: Headers) -> Text? {
+  for field in ["references", "in-reply-to", "message-id"] {
+    value = headers.get(field) else continue
+    if mime.parse_message_ids(value).first() is some(id) { return id }
+  }
+
+  none
+}
+
+// A long ID ends in its hash, so that two which begin alike stay apart.
+fn id_label(id: Str) -> Label {
+  if id.size <= max_label_bytes { return id }
+
+  suffix = "#{xxh.xxh64(id).hex(16)}"
+  "{id.first_bytes(max_label_bytes - suffix.size)}{suffix}"
+}

@@ -1,0 +1,100 @@
+import time
+
+fn read_header(lines: [Str]) -> Mail {
+  Mail.read(mbox.Message {
+    bytes: concat([lines.join("\r\n"), "\r\n\r\nTo: body@example.org\r\n"]),
+  })
+}
+
+fn hashes(addresses: [Str]) -> List<Person> { addresses.map(normal => xxh.xxh64(normal)) }
+
+test "reads a whole header" {
+  expect read_header([
+    `From: "Lee, Ann" <Ann+lists@Example.org>`,
+    "To: bo@example.org, Team: cy@example.org,",
+    "  Di <di@example.org>;",
+    "CC: =?utf-8?Q?=C3=89va?= <eva@example.org>",
+    "Bcc: flo@example.org",
+    "Date: Mon, 15 Jan 2024 10:00:00 +0100",
+    "Subject: =?utf-8?Q?Caf=C3=A9?=",
+    "Message-ID: <1@example.org>",
+  ])
+    == Mail {
+      senders: hashes(["ann@example.org"]),
+      recipients: hashes(
+        ["bo", "cy", "di", "eva", "flo"].map(name => "{name}@example.org").map(a => a[..])
+      ),
+      sent_at: time.parse("2024-01-15T09:00:00Z"),
+      thread: "1@example.org",
+      subject: "Café",
+    }
+}
+
+test "one person has one hash, however the address is written" {
+  from = each(
+    "ANN@EXAMPLE.ORG",
+    "Ann Lee <ann+a+b@example.org>",
+    `"ann+two words"@example.org`,
+    "ann (Ann Lee) @ example.org",
+    "ann at example.org (Lee, Ann)",
+    "Ann+dev AT Example.org",
+  )
+  expect read_header(["From: {from}"]).senders == hashes(["ann@example.org"])
+}
+
+test "the hash that saved registers depend on hasn't changed" {
+  expect person("a") == 0xd24e_c4f1_a98c_6e5b  // XXH64's published value for "a"
+}
+
+test "a header that says nothing names nobody" {
+  expect read_header([each("From: <>", "From:", "From: Ann <ann@", "To: undisclosed-recipients:;")])
+    == Mail { senders: [], recipients: [], sent_at: none, thread: none, subject: "" }
+}
+
+test "a list isn't a recipient, and doesn't hide an author" {
+  post = "List-Post: <https://example.org/post>, <mailto:Dev@example.org?subject=hi>"
+  expect read_header([post, "To: dev@example.org, bo@example.org"]).recipients
+    == hashes(["bo@example.org"])
+
+  sender = each("X-Original-From: ann@example.org", "Reply-To: dev@example.org, ann@example.org")
+  expect read_header([post, "From: Ann via Dev <dev@example.org>", sender]).senders
+    == hashes(["ann@example.org"])
+  expect read_header([post, "From: bo@example.org", sender]).senders == hashes(["bo@example.org"])
+  expect read_header([post, "From: dev@example.org"]).senders == hashes(["dev@example.org"])
+}
+
+fn sent_at(date: Str) -> Text {
+  message = mbox.Message { bytes: concat(["Date: {date}\n\n"]), received_at: Moment.epoch() }
+  Mail.read(message).sent_at.map(moment => time.format(moment)) else "none"
+}
+
+// The separator line's date, which is 1970 here, stands in for one that can't be read.
+test sent_at {
+  "Wed, 31 Jan 2024 23:30:00 -0500" => "2024-02-01T04:30:00.000Z"
+  "31 Jan 2024 23:30:00"            => "2024-01-31T23:30:00.000Z"
+  "31 Dec 9999 23:30:00 -0500"      => "1970-01-01T00:00:00.000Z"
+  "31 Feb 2024 10:00:00 +0000"      => "1970-01-01T00:00:00.000Z"
+  "yesterday"                       => "1970-01-01T00:00:00.000Z"
+}
+
+test "a thread is named by its first reference, or else the parent, or else the message" {
+  own = "Message-ID: <3@x>"
+  parent = "In-Reply-To: Bo's message <2@x>"
+  expect read_header([own, parent, "References: <1@x>", " <2@x>"]).thread == "1@x"
+  expect read_header([own, parent, "References: <>"]).thread == "2@x"
+  expect read_header([own]).thread == "3@x"
+}
+
+test "long IDs and subjects are cut short, and the IDs stay apart" {
+  long = "é".repeat(5000)
+  first = read_header(["Message-ID: <{long}1@x>", "Subject: a{long}"])
+  second = read_header(["Message-ID: <{long}2@x>"])
+  expect first.subject == "a{"é".repeat(99)}"
+  expect first.thread is not none and first.thread != second.thread
+}
+
+test "any bytes can be read as a message" (field: [u8], rest: [u8]) {
+  name = each("From", "Date", "List-Post", "References", "Subject")
+  mail = Mail.read(mbox.Message { bytes: concat(["{name}: ", field, "\n", rest]) })
+  expect mail.subject.size <= 200
+}
