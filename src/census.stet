@@ -1,0 +1,116 @@
+// The registers of every month and thread. Nothing here is kept for a message or a person, and
+// nothing depends on the order in which mail arrives.
+import time { YearMonth }
+import ./mail { Label, Mail }
+import ./sketch { Sketch, merge_of }
+
+// Threads are many and small, so they get fewer registers. The sizes are part of the saved format.
+pub const month_registers = 16_384
+pub const thread_registers = 256
+
+// Participants are the senders and the recipients together.
+pub data Tally<size> { senders: Sketch<size>, participants: Sketch<size> }
+
+pub type MonthTally = Tally<month_registers>
+
+// The date and subject of a thread's earliest message.
+pub data Opening { sent_at: Moment?, subject: Label }
+
+pub data Thread { opening: Opening, tally: Tally<thread_registers> }
+
+pub type Census {
+  pub readonly months: Map<YearMonth?, MonthTally>,  // Mail with no date is under none.
+  pub readonly threads: Map<Label, Thread>,
+}
+
+pub fn Census.new() -> Census { Census { months: Map(), threads: Map() } }
+
+pub fn Census.add(edit self, message: Mail) {
+  month = message.sent_at.map(moment => time.date(moment).year_month())
+  @months.get_or_insert_by(month, () => Tally.new()).add(message)
+
+  id = message.thread else return
+  opening = Opening { sent_at: message.sent_at, subject: message.subject }
+  edit thread = @threads.get_or_insert_by(id, () => Thread { opening, tally: Tally.new() })
+  thread.opening = earlier(thread.opening, opening)
+  thread.tally.add(message)
+}
+
+pub fn Census.merge_month(edit self, month: YearMonth?, tally: MonthTally) {
+  claim @months.get(month) is some(after)
+    and if (old @months).get(month) is some(before) {
+      is_merge(after, before, tally)
+    } else {
+      after == tally
+    }
+
+  claim every other: YearMonth? {
+    other == month or @months.get(other) == (old @months).get(other)
+  }
+
+  claim identical(@threads, old @threads)
+
+  if edit @months.get(month) is some(held) { held.merge(tally) } else { @months[month] = tally }
+}
+
+pub fn Census.merge_thread(edit self, id: Label, thread: Thread) {
+  claim @threads.get(id) is some(after)
+    and if (old @threads).get(id) is some(before) {
+      is_merge(after.tally, before.tally, thread.tally)
+    } else {
+      after == thread
+    }
+
+  claim every other: Label {
+    other == id or @threads.get(other) == (old @threads).get(other)
+  }
+
+  claim identical(@months, old @months)
+
+  if edit @threads.get(id) is some(held) {
+    held.opening = earlier(held.opening, thread.opening)
+    held.tally.merge(thread.tally)
+  } else {
+    @threads[id] = thread
+  }
+}
+
+// Months in the order of the calendar, with undated mail last.
+pub fn Census.sorted_months(self) -> List<YearMonth?> {
+  @months.keys().sorted_by(month => (month is none, month?.year else 0, month?.month else 0))
+}
+
+fn Tally.new<size>() -> Tally<size> { Tally { senders: Sketch.new(), participants: Sketch.new() } }
+
+fn Tally.add<size>(edit self, message: Mail) {
+  for sender in message.senders {
+    @senders.add(sender)
+    @participants.add(sender)
+  }
+
+  for recipient in message.recipients { @participants.add(recipient) }
+}
+
+fn Tally.merge<size>(edit self, other: Tally<size>) {
+  claim is_merge(self, old self, other)
+
+  @senders.merge(other.senders)
+  @participants.merge(other.participants)
+}
+
+pub spec fn is_merge<size>(merged: Tally<size>, a: Tally<size>, b: Tally<size>) -> Bool {
+  merged.senders.registers == merge_of(a.senders.registers, b.senders.registers)
+    and merged.participants.registers
+      == merge_of(a.participants.registers, b.participants.registers)
+}
+
+// Any date comes before none. The subject breaks a tie, so that the order of merging can't.
+fn earlier(a: Opening, b: Opening) -> Opening {
+  if a.sent_at == b.sent_at {
+    return if a.subject <= b.subject { a } else { b }
+  }
+
+  a_time = a.sent_at else return b
+  b_time = b.sent_at else return a
+  if a_time < b_time { a } else { b }
+}
