@@ -80,6 +80,13 @@ pub fn Census.sorted_months(self) -> List<YearMonth?> {
   @months.keys().sorted_by(month => (month is none, month?.year else 0, month?.month else 0))
 }
 
+// Everyone in the archive, counted once however many months they wrote in.
+pub fn Census.all_months(self) -> MonthTally {
+  var all: MonthTally = Tally.new()
+  for _, tally in @months { all.merge(tally) }
+  all
+}
+
 fn Tally.new<size>() -> Tally<size> { Tally { senders: Sketch.new(), participants: Sketch.new() } }
 
 fn Tally.add<size>(edit self, message: Mail) {

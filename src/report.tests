@@ -1,0 +1,42 @@
+import ./mail { Mail }
+import ./samples { Sample, census_of }
+
+fn report_of(counted: Census) -> Text {
+  var out = List<u8>()
+  write(counted, line => out.extend(line))
+  out.utf8_lossy()
+}
+
+test "lists months by date, and threads by size" {
+  expect report_of(census_of([
+    Sample { from: :ann, to: none, when: :undated, thread: :jam, subject: :jam },
+    Sample { from: :ann, to: :bo, when: :january, thread: :tea, subject: :jam },
+    Sample { from: :cy, to: :bo, when: :december, thread: :tea, subject: :tea },
+  ])) == """
+    month       senders        95% range  participants        95% range
+    2023-12           1              1-2             2              2-3
+    2024-01           1              1-2             2              2-3
+    undated           1              1-2             1              1-2
+    all               2              2-3             3              3-4
+
+    thread      senders        95% range  participants        95% range  subject                                   id
+    2023-12-31        2              2-3             3              3-4  tea                                       <tea@id>
+    undated           1              1-2             1              1-2  jam                                       <jam@id>
+
+    """
+}
+
+test "a subject or an ID can't add a line, or control the terminal" {
+  var counted = Census.new()
+  hostile = "a\nb\u{1b}[2J"
+  counted.add(Mail {
+    senders: [],
+    recipients: [],
+    sent_at: none,
+    thread: hostile,
+    subject: hostile,
+  })
+
+  report = report_of(counted)
+  expect report.lines().size == 6 and not report.has('\u{1b}')
+}
