@@ -42,3 +42,30 @@ pub fn census_of(samples: [Sample]) -> Census {
 
   counted
 }
+
+// Spells a person's address differently from one message to the next.
+fn spelled(who: Who, index: Int) -> Text {
+  match index % 4 {
+    0 => who.address
+    1 => "Someone <{who.address.upper_ascii()}>"
+    2 => who.address.replace("@", "+tag{index}@")
+    else => "{who.address.replace("@", " at ")} (Someone)"
+  }
+}
+
+pub fn mailbox_of(samples: [Sample]) -> Text {
+  var mailbox = ""
+  for index, sample in samples {
+    mailbox.add("From -\nSubject: {sample.subject.name}\n")
+    if sample.from is some(who) { mailbox.add("From: {spelled(who, index)}\n") }
+    if sample.to is some(who) { mailbox.add("To: {spelled(who, index + 1)}\n") }
+    if time.parse(sample.when.date) is some(at) { mailbox.add("Date: {time.format_http(at)}\n") }
+    if sample.thread is some(topic) {
+      mailbox.add("Message-ID: <{index}@id>\nReferences: <{topic.name}@id> <other@id>\n")
+    }
+
+    mailbox.add("\nFrom here on it's the body.\nFrom: quoted@example.org\n\n")
+  }
+
+  mailbox
+}

@@ -1,0 +1,41 @@
+// Feeds a mailbox to a census, one message at a time.
+import system
+import extra/mbox
+import ./census { Census }
+import ./mail { Mail }
+
+// How many messages were read, and how many of them couldn't be counted in full.
+pub data Summary { messages: Int = 0, no_sender: Int = 0, no_date: Int = 0, no_thread: Int = 0 }
+
+// `next_chunk` returns the mailbox a piece at a time, and then none.
+pub fn count_mailbox<E>(
+  edit counted: Census,
+  edit summary: Summary,
+  next_chunk: fn() -> List<u8>? fails E | mbox.FormatError | mbox.TooLargeError,
+) {
+  var reader = mbox.Reader.new()
+  reader.max_message_bytes = system.no_limit
+
+  // One false Content-Length would make the reader hold the rest of the archive in memory.
+  reader.trusts_content_length = false
+
+  while reader.next(next_chunk) is some(message) {
+    if message.is_folder_data() { continue }
+
+    found = Mail.read(message)
+    counted.add(found)
+    summary.messages += 1
+    summary.no_sender += Int(found.senders.is_empty())
+    summary.no_date += Int(found.sent_at is none)
+    summary.no_thread += Int(found.thread is none)
+  }
+}
+
+pub fn Summary.text(self) -> Text {
+  var line = "read {@messages.with_noun("message", "messages")}"
+  for (count, lack) in [(@no_sender, "sender"), (@no_date, "date"), (@no_thread, "message ID")] {
+    if count > 0 { line.add(", {count.with_commas()} with no {lack}") }
+  }
+
+  line
+}
