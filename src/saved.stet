@@ -1,0 +1,81 @@
+// The file of saved registers. It's written and read an entry at a time, so that it's never in
+// memory beside the census itself.
+//
+//     the signature
+//     for each month and thread: a 16-bit size, and that many bytes of an Entry
+//     a size of 0, and the CRC-32 of all that came before
+import bytes { Bytes }
+import crc
+import time { YearMonth }
+import ./census { Census, MonthTally, Thread }
+import ./mail { Label }
+
+// Change the number along with the hash, the normalizing or the choice of slots, since registers
+// that were filled in different ways would count everyone twice when they're merged.
+pub const signature = "mailbox census registers 1\n"
+
+type Entry = month(month: YearMonth?, tally: MonthTally) | thread(id: Label, thread: Thread)
+
+Entry is Bytes { is_saved = true }
+
+pub table Problem | message: Str {
+  foreign         | "not a file of saved registers"
+  cut_short       | "the saved registers are cut short"
+  damaged         | "the saved registers are damaged"
+}
+
+// The entries are sorted, so equal censuses make equal files.
+pub fn write<E>(counted: Census, add: fn([u8]) fails E) {
+  add(signature)
+  var checksum = crc.crc32(0, signature)
+  for month in counted.sorted_months() {
+    add_entry(:month(month, counted.months[month]), edit checksum, add)
+  }
+
+  for id in counted.threads.keys().sorted() {
+    add_entry(:thread(id, counted.threads[id]), edit checksum, add)
+  }
+
+  add(u16(0).le_bytes())
+  add(crc.crc32(checksum, u16(0).le_bytes()).le_bytes())
+}
+
+fn add_entry<E>(entry: Entry, edit checksum: u32, add: fn([u8]) fails E) {
+  encoded = encode(entry)
+  size = u16(encoded.size).le_bytes()  // The largest entry is a month, at just over 32 KB.
+  add(size)
+  add(encoded)
+  checksum = crc.crc32(crc.crc32(checksum, size), encoded)
+}
+
+fn encode(entry: Entry) -> List<u8> {
+  claim bytes.try_decode<Entry>(result) == entry
+
+  bytes.encode(entry)
+}
+
+// `read(n)` returns the file's next n bytes, or fewer at its end. Damage may not show until the
+// checksum, so after a failure `counted` must be thrown away.
+pub fn merge_into<E>(edit counted: Census, read: fn(Size) -> List<u8> fails E | Problem) {
+  if read(signature.size) != signature.bytes { fail Problem.foreign }
+
+  var checksum = crc.crc32(0, signature)
+  loop {
+    header = read(2)
+    size = header.le16(0) else fail Problem.cut_short
+    checksum = crc.crc32(checksum, header)
+    if size == 0 { break }
+
+    encoded = read(size)
+    if encoded.size < size { fail Problem.cut_short }
+    checksum = crc.crc32(checksum, encoded)
+    entry = bytes.try_decode<Entry>(encoded) else fail Problem.damaged
+    match entry {
+      :month(month, tally) => counted.merge_month(month, tally)
+      :thread(id, thread) => counted.merge_thread(id, thread)
+    }
+  }
+
+  expected = read(4).le32(0) else fail Problem.cut_short
+  if checksum != expected or not read(1).is_empty() { fail Problem.damaged }
+}

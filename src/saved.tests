@@ -1,0 +1,61 @@
+import ./samples { Sample, Samples, census_of }
+
+fn file_of(counted: Census) -> List<u8> {
+  var file = List<u8>()
+  write(counted, piece => file.extend(piece))
+  file
+}
+
+fn load(file: [u8]) -> Census {
+  var counted = Census.new(), at = 0
+  merge_into(edit counted, size => {
+    piece = file[at..].first_items(size)
+    at += piece.size
+    copy piece
+  })
+
+  counted
+}
+
+// It has an entry of each kind.
+fn small_file() -> List<u8> {
+  file_of(census_of([Sample { from: :ann, to: :bo, when: :january, thread: :tea, subject: :tea }]))
+}
+
+test "saved registers read back as they were" (messages: Samples) {
+  counted = census_of(messages)
+  expect load(file_of(counted)) == counted
+}
+
+test "the order of the mail doesn't change the file" (messages: Samples) {
+  expect file_of(census_of(messages)) == file_of(census_of(messages.reversed()))
+}
+
+// Every offset near the ends, where the structure is, and some of the registers in between.
+fn offsets(file: [u8]) -> List<Int> {
+  List
+    .filled_by(file.size, at => at)
+    .filter(at => at < 80 or at >= file.size - 640 or at % 997 == 0)
+}
+
+test "a file that's cut short is refused" {
+  file = small_file()
+  for size in offsets(file) {
+    if size < signature.size {
+      expect load(file[..size]) fails :foreign
+    } else {
+      expect load(file[..size]) fails :cut_short
+    }
+  }
+}
+
+test "a file with a changed byte, or with more after its end, is refused" {
+  file = small_file()
+  for at in offsets(file) {
+    var changed = copy file
+    changed[at] ^= 4  // In a register, this leaves a value that looks valid.
+    expect load(changed) fails _
+  }
+
+  expect load(file + file) fails :damaged
+}
