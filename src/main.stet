@@ -5,13 +5,20 @@ import system
 import extra/mbox
 import ./census { Census }
 import ./report
+import ./saved
 import ./scan
 
 // Estimates how many people wrote, and took part, in each month and thread of a mail archive.
+data Options {
+  save: cli.File?,  // also save the registers in this file, for a later merge
+  command: Command,
+}
+
+Options is cli.Cli { save as "--save FILE", command as "COMMAND" }
+
 type Command =
   | scan(mailboxes: Inputs)  // read mbox files, or - for standard input
-
-Command is cli.Cli
+  | merge(saved: Inputs)     // combine files that --save wrote
 
 type Inputs = List<cli.FileOrDash> where it.size > 0
 
@@ -35,17 +42,79 @@ fn scan_mailboxes(mailboxes: Inputs) -> Census {
   counted
 }
 
-fn run(command: Command) {
-  counted = match command {
-    :scan(mailboxes) => scan_mailboxes(mailboxes)
+fn merge_files(files: Inputs) -> Census {
+  var counted = Census.new()
+  for file in files {
+    var input = io.reader_or_stdin(file.path())
+    saved.merge_into(
+      edit counted,
+      size => read_up_to(edit input, size),
+    ) catch saved.Problem(problem) {
+      fail Failure { message: "{file.text()}: {problem.message}" }
+    }
   }
 
+  counted
+}
+
+fn read_up_to(edit input: io.Reader, size: Size) -> List<u8> {
+  _ = input.fill(size)
+  piece = copy input.buffered().first_items(size)
+  input.skip(piece.size)
+  piece
+}
+
+fn take_census(command: Command) -> Census {
+  match command {
+    :scan(mailboxes) => scan_mailboxes(mailboxes)
+    :merge(files) => merge_files(files)
+  }
+}
+
+// Only saved registers or an empty file may be replaced. Otherwise `scan --save *.mbox` would
+// destroy the first mailbox.
+fn check_replaceable(out: cli.File, command: Command) {
+  existing = io.stat(out.path()) else return
+
+  // Two merges that both added to one running total could lose each other's work.
+  inputs = match command {
+    :scan(files) | :merge(files) => files
+  }
+
+  if inputs.any(input => input.path() is some(path) and io.is_same_file(path, out.path())) {
+    fail Failure { message: "{out.text()}: --save can't replace one of the inputs" }
+  }
+
+  if existing.kind is not :file
+      or (existing.size > 0
+        and io.open(out.path()).read_exact(0, saved.signature.size) != saved.signature.bytes) {
+    fail Failure { message: "{out.text()}: --save only replaces a file of saved registers" }
+  }
+}
+
+fn run(options: Options) {
+  claim before io.save_with(_, _, _) { check_replaceable returned _ }
+
+  var counted = Census.new()
+  if options.save is some(out) {
+    check_replaceable(out, options.command)
+
+    // Counting inside the save finds a folder that can't be written before the long part begins.
+    io.save_with(out.path(), add => {
+      counted = take_census(options.command)
+      saved.write(counted, add)
+    })
+  } else {
+    counted = take_census(options.command)
+  }
+
+  // This comes last, since `| head` ends the program.
   io.with_stdout(add => report.write(counted, add))
 }
 
 fn main() -> u8 {
-  command = cli.read<Command>("census") catch e { return cli.report(e) }
-  run(command) catch e {
+  options = cli.read<Options>("census") catch e { return cli.report(e) }
+  run(options) catch e {
     message = match e {
       Failure(failure) => failure.message
       io.Error(failure) => failure.unquoted()

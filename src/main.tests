@@ -1,11 +1,20 @@
 // These tests run the real main on a simulated machine.
-import server/scenarios { CommandResult, run_command, write_file }
+import server/scenarios {
+  CommandResult, check_all_or_nothing, check_concurrent, read_file, read_file_bytes, run_command,
+  start_command, write_file,
+}
 import ./samples { Sample, Samples, Topic, Who, mailbox_of }
 
 const january: Str = embed "../examples/january.mbox"
+const february: Str = embed "../examples/february.mbox"
 
 fn with_tool(scene: fn()) {
-  scenarios.run(main, autostart: false, files: [("january.mbox", january)], scene)
+  scenarios.run(
+    main,
+    autostart: false,
+    files: [("january.mbox", january), ("february.mbox", february)],
+    scene,
+  )
 }
 
 fn refusal(message: Str) -> CommandResult {
@@ -89,5 +98,80 @@ test "prints no counts unless every mailbox can be read" with scenarios {
     expect run_command("scan january.mbox missing") == refusal("missing: no such file or folder")
     expect run_command("scan january.mbox notes") == refusal("notes: not an mbox file")
     expect run_command("scan").exit_code == 2
+  })
+}
+
+test "merging saved runs in any order gives what one run gives" with scenarios {
+  with_tool(() => {
+    whole = run_command("scan january.mbox february.mbox --save whole")
+    expect whole.exit_code == 0
+    expect run_command("scan january.mbox --save a").exit_code == 0
+    expect run_command("scan february.mbox --save b").exit_code == 0
+    for inputs in ["a b", "b a", "b a b whole"] {
+      expect run_command("merge {inputs} --save merged") == CommandResult { stdout: whole.stdout }
+      expect read_file_bytes("merged") == read_file_bytes("whole")
+    }
+
+    expect run_command("merge a -", input: read_file_bytes("b") else []).stdout == whole.stdout
+  })
+}
+
+test "a merge prints and saves nothing unless every file is whole" with scenarios {
+  with_tool(() => {
+    _ = run_command("scan january.mbox --save a")
+    file = read_file_bytes("a") else panic("it was just saved")
+    write_file("short", file[..file.size - 1])
+    write_file("long", concat([file, "\n"]))
+    expect run_command("merge a short --save b")
+      == refusal("short: the saved registers are cut short")
+    expect run_command("merge a long --save b") == refusal("long: the saved registers are damaged")
+    expect run_command("merge a january.mbox --save b")
+      == refusal("january.mbox: not a file of saved registers")
+    expect read_file_bytes("b") is none
+  })
+}
+
+test "--save never replaces an archive or an input" with scenarios {
+  with_tool(() => {
+    expect run_command("scan --save january.mbox february.mbox")
+      == refusal("january.mbox: --save only replaces a file of saved registers")
+    expect run_command("scan january.mbox --save ./january.mbox")
+      == refusal("./january.mbox: --save can't replace one of the inputs")
+    expect read_file("january.mbox") == january
+
+    write_file("a", "")
+    expect run_command("scan january.mbox --save a").exit_code == 0
+    expect run_command("merge a --save a") == refusal("a: --save can't replace one of the inputs")
+  })
+}
+
+test "a file that can't be saved is reported before any mail is read" with scenarios {
+  with_tool(() => {
+    expect run_command("scan january.mbox --save nowhere/a")
+      == refusal("nowhere/a: no such file or folder")
+  })
+}
+
+test "the registers are saved even if nobody reads the report" with scenarios {
+  with_tool(() => {
+    process = start_command("scan january.mbox --save a")
+    process.close_output()
+    expect process.wait_for_exit(1m) == 141
+    expect run_command("merge a").stdout == run_command("scan january.mbox").stdout
+  })
+}
+
+test "whatever fails, the saved registers are the old ones or the new ones" with scenarios {
+  with_tool(() => {
+    _ = run_command("scan january.mbox --save a")
+    check_all_or_nothing("scan february.mbox --save a", reads: ["merge a"])
+  })
+}
+
+test "two runs that share a saved file act as if one ran after the other" with scenarios {
+  other = each("scan january.mbox february.mbox --save a", "merge a")
+  with_tool(() => {
+    _ = run_command("scan january.mbox --save a")
+    check_concurrent(other, "scan february.mbox --save a", reads: ["merge a"])
   })
 }

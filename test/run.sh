@@ -14,3 +14,9 @@ code=0
 "$PROGRAM" scan missing 2> err || code=$?
 [ "$code" = 1 ]
 grep -qF 'missing: no such file or folder' err
+
+"$PROGRAM" scan "$examples/january.mbox" --save january.ull > /dev/null
+"$PROGRAM" scan "$examples/february.mbox" --save february.ull > /dev/null
+"$PROGRAM" merge february.ull january.ull > merged
+"$PROGRAM" scan "$examples/january.mbox" "$examples/february.mbox" | diff - merged
+grep -Eq '^all +4 +4-5 +4 +4-5$' merged
