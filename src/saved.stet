@@ -49,7 +49,7 @@ fn add_entry<E>(entry: Entry, edit checksum: u32, add: fn([u8]) fails E) {
 }
 
 fn encode(entry: Entry) -> List<u8> {
-  claim bytes.try_decode<Entry>(result) == entry
+  tested claim bytes.try_decode<Entry>(result) == entry
 
   bytes.encode(entry)
 }

@@ -59,3 +59,12 @@ test "a file with a changed byte, or with more after its end, is refused" {
 
   expect load(file + file) fails :damaged
 }
+
+test "a register that no run could make is refused, even under a good checksum" {
+  var file = small_file()
+  body_size = file.size - 4
+  at = file.find_bytes([0; 64]) else panic("most registers are empty")
+  file[at] = each(1, 5, 9, 4 * 42, 255)
+  file[body_size..].copy_from(crc.crc32(0, file[..body_size]).le_bytes())
+  expect load(file) fails :damaged
+}
