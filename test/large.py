@@ -1,0 +1,93 @@
+#!/usr/bin/env python3
+"""Pipes large archives through the built program, and checks its counts and its peak memory."""
+import os
+import random
+import subprocess
+
+MB = 1 << 20
+SEPARATOR = b"From someone@example.org Mon Jan 15 10:00:00 2024\n"
+MONTHS = ["Jan", "Feb", "Mar", "Apr", "May", "Jun"]
+
+
+def run(arguments, pieces=()):
+    """Returns the report's rows, each as a list of words, and the peak memory in bytes."""
+    with open("report", "w+") as report:
+        process = subprocess.Popen(
+            [os.environ["PROGRAM"], *arguments], stdin=subprocess.PIPE, stdout=report
+        )
+        process.stdin.writelines(pieces)
+        process.stdin.close()
+        _, status, usage = os.wait4(process.pid, 0)
+        assert status == 0, f"{arguments} ended with status {status}"
+        report.seek(0)
+        return [line.split() for line in report if line.strip()], usage.ru_maxrss * 1024
+
+
+def message(sender, recipient, month, thread, body=""):
+    return SEPARATOR + (
+        f"From: {sender}\nTo: {recipient}\nDate: 15 {MONTHS[month]} 2024 10:00:00 +0000\n"
+        f"References: <{thread}@id>\n\n{body}\n\n"
+    ).encode()
+
+
+def holds(printed_range, exact):
+    low, high = printed_range.split("-")
+    return int(low) <= exact <= int(high)
+
+
+def many_people_take_no_more_memory():
+    exact = {}  # For each row of the report, its senders and its participants.
+
+    def archive():
+        # A reader that trusted this length would hold all that follows in memory.
+        yield SEPARATOR + b"Content-Length: 9000000000\n\nshort\n\n"
+        rng = random.Random(1)
+        for index in range(400_000):
+            sender, recipient = rng.randrange(100_000), rng.randrange(300_000)
+            month, thread = rng.randrange(len(MONTHS)), rng.randrange(200)
+            for row in ["all", f"2024-{month + 1:02}", f"<{thread}@id>"]:
+                senders, participants = exact.setdefault(row, (set(), set()))
+                senders.add(sender)
+                participants.update([sender, recipient])
+            yield message(
+                f"User{sender}+{index}@Example.org", f"user{recipient}@example.org",
+                month, thread, "Some words.\n" * 100,
+            )
+
+    rows, peak = run(["scan", "-"], archive())
+    assert peak < 40 * MB, f"half a gigabyte of mail took {peak // MB} MB"
+
+    printed = {row[-1] if row[-1].startswith("<") else row[0]: row for row in rows}
+    hits = 0
+    for name, (senders, participants) in exact.items():
+        row = printed[name]
+        hits += holds(row[2], len(senders)) + holds(row[4], len(participants))
+        if not name.startswith("<"):
+            assert abs(int(row[1]) / len(senders) - 1) < 0.02, row
+            assert abs(int(row[3]) / len(participants) - 1) < 0.02, row
+    assert hits >= 0.95 * 2 * len(exact), f"only {hits} of {2 * len(exact)} ranges were right"
+
+
+def a_huge_message_is_read():
+    body = (b"x" * 1023 + b"\n" for _ in range(300 * 1024))
+    pieces = [[message("ann@x", "bo@x", 0, 0)], body, [b"\n", message("cy@x", "bo@x", 0, 0)]]
+    rows, peak = run(["scan", "-"], (piece for part in pieces for piece in part))
+    assert rows[1] == ["2024-01", "2", "2-3", "3", "3-4"], rows
+    assert peak < 3 * 300 * MB, f"a message of 300 MB took {peak // MB} MB"
+
+
+def a_thread_takes_about_a_kilobyte():
+    threads = 200_000
+    archive = (message(f"user{n}@x", "bo@x", 0, n) for n in range(threads))
+    _, scan_peak = run(["scan", "-", "--save", "saved"], archive)
+    rows, merge_peak = run(["merge", "saved", "saved"])
+    assert len(rows) == 4 + threads
+    assert max(scan_peak, merge_peak) < 40 * MB + 1024 * threads, (scan_peak, merge_peak)
+
+
+# A child's peak memory starts from this script's, so each check gets a fresh copy of the script.
+for check in [many_people_take_no_more_memory, a_huge_message_is_read, a_thread_takes_about_a_kilobyte]:
+    if os.fork() == 0:
+        check()
+        os._exit(0)
+    assert os.wait()[1] == 0, f"{check.__name__} failed"
