@@ -11,6 +11,10 @@
    never with the number of messages or people.
 3. **Who is a participant?** The spec names recipient headers, so a participant is anyone who wrote
    a message or was sent one. Senders are also counted by themselves, for both months and threads.
+4. **May a thread be split to keep memory bounded?** Following chains of replies would mean
+   remembering every message, so a message's thread is the first ID in its References, or else in
+   its In-Reply-To, or else its own. A reply to a reply that has no References, or whose mail program
+   dropped the first of them, is listed as a separate thread. Months aren't affected.
 
 ## Rules that must always hold
 1. Nobody is counted twice because of capitals or a plus-tag, and normalizing an address that's
@@ -21,3 +25,24 @@
 5. The true count is inside the printed range about 19 times in 20.
 6. Memory holds the registers and one message, however large the archive is.
 7. My archive is never overwritten, and an unreadable or damaged file never passes for a whole one.
+
+## Other rules that a user would notice
+- A plus-tag runs from the first `+` to the last `@`. A `+` that begins an address is part of its
+  name, as in `+15550100@sms.example`.
+- Case is folded one letter at a time, in any script, so `ß` isn't `ss`, and Turkish `İ` and `ı`
+  aren't `i`. Quotes and backslashes are dropped. Dots are kept.
+- Mailman's `ann at example.org` is `ann@example.org`.
+- The address in a message's List-Post isn't one of its recipients. If that address is in From, the
+  sender is the first other address in X-Original-From or Reply-To, if there is one.
+- Months are in UTC, by the Date field. A date with no known zone is taken as UTC. If Date can't be
+  read, the separator line's date is used, and failing that the month is `undated`.
+- A message with no ID of any kind counts in its month, and in no thread. Standard error says how
+  many messages had no sender, date or ID, and the exit code is still 0.
+- The record that Dovecot and Alpine keep at the top of a folder isn't counted.
+- Content-Length is ignored, since a false one would fill memory. So in a mailbox whose bodies aren't
+  quoted, a body line that looks just like a separator begins a new message.
+- Subjects are cut to 200 bytes. So are thread IDs, which then end in `#` and a hash.
+- If any input can't be read, no counts are printed and nothing is saved.
+- `--save` replaces only an empty file or saved registers, and never one of the run's inputs.
+- A saved file holds thread IDs and subjects as they were written. Senders and recipients are only
+  in its registers.
