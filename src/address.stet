@@ -51,14 +51,8 @@ pub proof fn normalizing_twice_changes_nothing(address: [Char]) {
   spec plain = respelled(address)
   prove every c in plain { fold_char(c) == c and not is_quoting(c) }
   spec normal = untagged(plain)
-  prove every c in normal { fold_char(c) == c and not is_quoting(c) }
   prove normal.map(c => fold_char(c)) == normal
   prove respelled(normal) == normal
-  untagging_twice_changes_nothing(plain)
-}
-
-proof fn untagging_twice_changes_nothing(address: [Char]) {
-  claim untagged(untagged(address)) == untagged(address)
 }
 
 pub proof fn case_is_ignored(a: [Char], b: [Char]) {
@@ -75,6 +69,7 @@ pub proof fn a_tag_is_ignored(name: [Char], tag: [Char], domain: [Char]) {
 
   prove respelled(['+']) == ['+'] and respelled(['@']) == ['@']
 
+  // Each address is respelled a piece at a time.
   respelled_join(name, ['+'])
   respelled_join(name + ['+'], tag)
   respelled_join(name + ['+'] + tag, ['@'])
