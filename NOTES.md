@@ -15,6 +15,10 @@
    remembering every message, so a message's thread is the first ID in its References, or else in
    its In-Reply-To, or else its own. A reply to a reply that has no References, or whose mail program
    dropped the first of them, is listed as a separate thread. Months aren't affected.
+5. **Should files that an earlier version saved still merge?** They do. But that version read an
+   address with no `@` differently if it had ` at ` twice, or quoting inside the ` at `, so such a
+   person can count twice when an old file is merged with a new one. Refusing every old file seemed
+   worse. To refuse them, change the number in `saved.signature`.
 
 ## Rules that must always hold
 1. Nobody is counted twice because of capitals or a plus-tag, and normalizing an address that's
@@ -31,7 +35,8 @@
   name, as in `+15550100@sms.example`.
 - Case is folded one letter at a time, in any script, so `ß` isn't `ss`, and Turkish `İ` and `ı`
   aren't `i`. Quotes and backslashes are dropped. Dots are kept.
-- Mailman's `ann at example.org` is `ann@example.org`.
+- Mailman's `ann at example.org` is `ann@example.org`. In an address with no `@`, the last ` at `
+  stands for it, once the quotes and backslashes are gone.
 - The address in a message's List-Post isn't one of its recipients. If that address is in From, the
   sender is the first other address in X-Original-From or Reply-To, if there is one.
 - Months are in UTC, by the Date field. A date with no known zone is taken as UTC. If Date can't be

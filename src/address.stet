@@ -1,11 +1,13 @@
 // Gives each person's address one spelling, so that it always has the same hash.
 import unicode { fold_char }
 
-// Folds case, and drops quoting and the plus-tag: `"Ann+Lists"@Example.org` is `ann@example.org`.
+// Folds case, drops quoting, undoes Mailman's mask and drops the plus-tag, so that both
+// `"Ann+Lists"@Example.org` and `ann at example.org` are `ann@example.org`.
 pub fn normalize(address: [Char]) -> List<Char> {
   claim result == normal_form(address)
 
-  plain = address.map(c => fold_char(c)).filter(c => not is_quoting(c))
+  // The quoting has to go first, or dropping it could leave a mask behind.
+  plain = unmask(address.map(c => fold_char(c)).filter(c => not is_quoting(c)))
   name_end = plain.find_last_where(c => c == '@') else plain.size
 
   // A plus that comes first is part of the name, or +15550100@sms.example and every other phone
@@ -19,10 +21,56 @@ pub fn normalize(address: [Char]) -> List<Char> {
 
 fn is_quoting(c: Char) -> Bool { c == '"' or c == '\\' }
 
-pub spec fn normal_form(address: [Char]) -> [Char] { untagged(respelled(address)) }
+// Mailman's public archives write an @ as " at ". It's the last one, since a tag may have its own.
+fn unmask(take address: List<Char>) -> List<Char> {
+  claim result == unmasked(old address)
+
+  if address.has('@') { return address }
+
+  for at in reverse 0..address.size {
+    invariant every later in at..address.size { not has_mask_at(address, later) }
+
+    if address[at..] is [' ', 'a', 't', ' ', ..] {
+      return address[..at] + ['@'] + address[at + 4..]
+    }
+  }
+
+  address
+}
+
+pub spec fn normal_form(address: [Char]) -> [Char] { untagged(unmasked(respelled(address))) }
 
 spec fn respelled(address: [Char]) -> [Char] {
   address.map(c => fold_char(c)).filter(c => not is_quoting(c))
+}
+
+spec fn has_mask_at(address: [Char], at: Int) -> Bool {
+  0 <= at <= address.size - 4
+    and address[at] == ' '
+    and address[at + 1] == 'a'
+    and address[at + 2] == 't'
+    and address[at + 3] == ' '
+}
+
+spec fn is_masked(address: [Char]) -> Bool {
+  not address.has('@') and any at in 0..address.size { has_mask_at(address, at) }
+}
+
+// Where the last mask before `end` begins.
+spec fn last_mask(address: [Char], end: Int) -> Int? {
+  claim if result is some(at) { at < end and has_mask_at(address, at) }
+  claim every later in (result else -1) + 1..end { not has_mask_at(address, later) }
+
+  if end <= 0 { return none }
+  if has_mask_at(address, end - 1) { end - 1 } else { last_mask(address, end - 1) }
+}
+
+spec fn unmasked(address: [Char]) -> [Char] {
+  if not address.has('@') and last_mask(address, address.size) is some(at) {
+    address[..at] + ['@'] + address[at + 4..]
+  } else {
+    address
+  }
 }
 
 spec fn untagged(address: [Char]) -> [Char] {
@@ -41,6 +89,7 @@ pub fn folds_cleanly(c: Char) -> Bool {
   fold_char(folded) == folded
     and (folded == '@') == (c == '@')
     and (folded == '+') == (c == '+')
+    and (folded == ' ') == (c == ' ')
     and is_quoting(folded) == is_quoting(c)
 }
 
@@ -50,9 +99,20 @@ pub proof fn normalizing_twice_changes_nothing(address: [Char]) {
 
   spec plain = respelled(address)
   prove every c in plain { fold_char(c) == c and not is_quoting(c) }
-  spec normal = untagged(plain)
+  spec whole = unmasked(plain)
+  prove fold_char('@') == '@'
+  prove every c in whole { fold_char(c) == c and not is_quoting(c) }
+  prove not is_masked(whole)
+  spec normal = untagged(whole)
+  untagging_adds_no_mask(whole)
+  prove unmasked(normal) == normal
   prove normal.map(c => fold_char(c)) == normal
   prove respelled(normal) == normal
+}
+
+proof fn untagging_adds_no_mask(address: [Char]) {
+  require not is_masked(address)
+  claim not is_masked(untagged(address))
 }
 
 pub proof fn case_is_ignored(a: [Char], b: [Char]) {
@@ -76,7 +136,56 @@ pub proof fn a_tag_is_ignored(name: [Char], tag: [Char], domain: [Char]) {
   respelled_join(name + ['+'] + tag + ['@'], domain)
   respelled_join(name, ['@'])
   respelled_join(name + ['@'], domain)
+  prove respelled(name + ['+'] + tag + ['@'] + domain).has('@')
+  prove respelled(name + ['@'] + domain).has('@')
   untagged_ignores_tag(respelled(name), respelled(tag), respelled(domain))
+}
+
+// A local address, such as root, has no domain. With a space, it could be a masked one.
+pub proof fn a_local_tag_is_ignored(name: [Char], tag: [Char]) {
+  require every c in name + tag { folds_cleanly(c) and c != '@' and c != ' ' }
+  require any c in name { not is_quoting(c) }
+  claim normal_form(name + ['+'] + tag) == normal_form(name)
+
+  prove respelled(['+']) == ['+']
+
+  respelled_join(name, ['+'])
+  respelled_join(name + ['+'], tag)
+  prove every c in respelled(name) { c != '@' and c != ' ' }
+  prove every c in respelled(tag) { c != '@' and c != ' ' }
+  prove respelled(name).size > 0
+  local_tag_is_dropped(respelled(name), respelled(tag))
+}
+
+proof fn local_tag_is_dropped(name: [Char], tag: [Char]) {
+  require name.size > 0, every c in name + tag { c != '@' and c != ' ' }
+  claim untagged(unmasked(name + ['+'] + tag)) == untagged(unmasked(name))
+}
+
+// `name` may have a tag, so by `a_tag_is_ignored`, a masked address's tag is ignored too.
+pub proof fn a_mask_is_ignored(name: [Char], domain: [Char]) {
+  require every c in name { folds_cleanly(c) }, every c in domain { folds_cleanly(c) }
+  require not name.has('@'), not domain.has('@'), not domain.has(' ')
+  claim normal_form(name + [' ', 'a', 't', ' '] + domain) == normal_form(name + ['@'] + domain)
+
+  prove respelled(['@']) == ['@']
+  prove respelled([' ', 'a', 't', ' ']) == [' ', 'a', 't', ' ']
+
+  respelled_join(name, [' ', 'a', 't', ' '])
+  respelled_join(name + [' ', 'a', 't', ' '], domain)
+  respelled_join(name, ['@'])
+  respelled_join(name + ['@'], domain)
+  unmasked_restores_at(respelled(name), respelled(domain))
+}
+
+proof fn unmasked_restores_at(name: [Char], domain: [Char]) {
+  require not name.has('@'), not domain.has('@'), not domain.has(' ')
+  claim unmasked(name + [' ', 'a', 't', ' '] + domain) == name + ['@'] + domain
+  claim unmasked(name + ['@'] + domain) == name + ['@'] + domain
+
+  spec masked = name + [' ', 'a', 't', ' '] + domain
+  prove has_mask_at(masked, name.size)
+  prove last_mask(masked, masked.size) == name.size
 }
 
 proof fn respelled_join(a: [Char], b: [Char]) {
@@ -97,11 +206,11 @@ pub proof fn different_people_stay_different(a: [Char], b: [Char]) {
   bare_is_only_folded(b)
 }
 
-// Whether the address has no quoting and no tag.
+// Whether the address has no quoting, no tag and no mask.
 pub spec fn is_bare(address: [Char]) -> Bool {
   every i, c in address {
     folds_cleanly(c) and c != '"' and c != '\\' and (c != '+' or i == 0)
-  }
+  } and not is_masked(address.map(c => fold_char(c)))
 }
 
 proof fn bare_is_only_folded(address: [Char]) {

@@ -1,10 +1,6 @@
 import unicode
 
-fn normalized(address: Str) -> Text {
-  var text = ""
-  for c in normalize(address.char_list()) { text.push_char(c) }
-  text
-}
+fn normalized(address: Str) -> Text { Text.from_chars(normalize(address.char_list())) }
 
 test normalized {
   "ann@example.org"            => "ann@example.org"
@@ -18,6 +14,11 @@ test normalized {
   "+15550100+work@sms.example" => "+15550100@sms.example"
   "ÅSA@BÜCHER.example"         => "åsa@bücher.example"
   "Root+cron"                  => "root"
+  "Ann+dev AT Example.org"     => "ann@example.org"
+  `"ann \at x.org"`            => "ann@x.org"
+  `"ann+me at work" at x.org`  => "ann@x.org"
+  `"ann at home" at x.org`     => "ann at home@x.org"
+  `"ann at home"@x.org`        => "ann at home@x.org"
   "@"                          => "@"
   ""                           => ""
 }

@@ -37,20 +37,16 @@ pub fn Mail.read(message: mbox.Message) -> Mail {
 
 // Returns none for an empty address, such as a bounce's `<>`.
 pub fn person(written: Str) -> Person? {
-  normal = address.normalize(unmasked(written).char_list())
-  if normal.is_empty() { return none }
+  claim (result is none) == (address.normal_form(written.char_list()).size == 0)
 
-  var text = ""
-  for c in normal { text.push_char(c) }
-  xxh.xxh64(text)
+  normal = address.normalize(written.char_list())
+  if normal.is_empty() { none } else { xxh.xxh64(Text.from_chars(normal)) }
 }
 
-// Mailman's public archives write ann@example.org as "ann at example.org".
-fn unmasked(written: Str) -> Text {
-  if written.has('@') { return written }
-
-  at = written.lower_ascii().find_bytes(" at ") else return written
-  "{written[..at]}@{written[at + " at ".size..]}"
+// Only the normal form is hashed, so all that address.stet proves of it holds of the hashes too.
+pub proof fn one_address_has_one_hash(a: Str, b: Str) {
+  require address.normal_form(a.char_list()) == address.normal_form(b.char_list())
+  claim person(a) == person(b)
 }
 
 fn people(headers: Headers, field: Str) -> List<Person> {

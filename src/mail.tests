@@ -38,8 +38,27 @@ test "one person has one hash, however the address is written" {
     "ann (Ann Lee) @ example.org",
     "ann at example.org (Lee, Ann)",
     "Ann+dev AT Example.org",
+    `"ann \at example.org"`,
+    `"ann+me at work" at example.org`,
   )
   expect read_header(["From: {from}"]).senders == hashes(["ann@example.org"])
+}
+
+// The parts that normalizing treats specially, which random text would seldom put together.
+table Part  | text: Str {
+  name      | "Ann"
+  space     | " "
+  at        | "AT"
+  mask      | " at "
+  at_sign   | "@"
+  plus      | "+"
+  quote     | `"`
+  backslash | `\`
+}
+
+test "an address and its normal form are one person" (parts: List<Part>) {
+  written = parts.map(part => part.text).join("")
+  expect person(Text.from_chars(address.normalize(written.char_list()))) == person(written)
 }
 
 test "the hash that saved registers depend on hasn't changed" {
