@@ -57,6 +57,7 @@ pub fn Census.merge_thread(edit self, id: Label, thread: Thread) {
   claim @threads.get(id) is some(after)
     and if (old @threads).get(id) is some(before) {
       is_merge(after.tally, before.tally, thread.tally)
+        and after.opening == earlier(before.opening, thread.opening)
     } else {
       after == thread
     }
@@ -113,6 +114,10 @@ pub spec fn is_merge<size>(merged: Tally<size>, a: Tally<size>, b: Tally<size>) 
 
 // Any date comes before none. The subject breaks a tie, so that the order of merging can't.
 fn earlier(a: Opening, b: Opening) -> Opening {
+  // The date and the subject come from one message, and neither message was sent before it.
+  claim result == a or result == b
+  claim is_no_later(result.sent_at, a.sent_at) and is_no_later(result.sent_at, b.sent_at)
+
   if a.sent_at == b.sent_at {
     return if a.subject <= b.subject { a } else { b }
   }
@@ -120,4 +125,15 @@ fn earlier(a: Opening, b: Opening) -> Opening {
   a_time = a.sent_at else return b
   b_time = b.sent_at else return a
   if a_time < b_time { a } else { b }
+}
+
+spec fn is_no_later(a: Moment?, b: Moment?) -> Bool {
+  if b is some(b_time) { a is some(a_time) and a_time <= b_time } else { true }
+}
+
+// A thread's date and subject don't depend on the order of its messages, or of the runs.
+pub proof fn openings_ignore_order(a: Opening, b: Opening, c: Opening) {
+  claim earlier(a, b) == earlier(b, a)
+  claim earlier(earlier(a, b), c) == earlier(a, earlier(b, c))
+  claim earlier(a, a) == a
 }

@@ -28,3 +28,10 @@ test "a thread opens with its earliest message, and months are in order" {
     == Opening { sent_at: time.parse("2023-12-31T23:59:59Z"), subject: "tea" }
   expect counted.sorted_months() == [YearMonth.parse("2023-12"), YearMonth.parse("2024-01"), none]
 }
+
+test "the subject settles a tie, whichever run is merged first" {
+  tea = Sample { from: :ann, to: none, when: each(:january, :undated), thread: :tea, subject: :tea }
+  jam = Sample { ..tea, subject: :jam }
+  expect merged([[tea], [jam]]).threads["tea@id"].opening.subject == "jam"
+  expect merged([[jam], [tea]]).threads["tea@id"].opening.subject == "jam"
+}
