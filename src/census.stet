@@ -2,7 +2,7 @@
 // nothing depends on the order in which mail arrives.
 import time { YearMonth }
 import ./mail { Label, Mail }
-import ./sketch { Sketch, merge_of }
+import ./sketch { Sketch, merge_of, with_hashes }
 
 // Threads are many and small, so they get fewer registers. The sizes are part of the saved format.
 pub const month_registers = 16_384
@@ -91,12 +91,11 @@ pub fn Census.all_months(self) -> MonthTally {
 fn Tally.new<size>() -> Tally<size> { Tally { senders: Sketch.new(), participants: Sketch.new() } }
 
 fn Tally.add<size>(edit self, message: Mail) {
-  for sender in message.senders {
-    @senders.add(sender)
-    @participants.add(sender)
-  }
+  claim is_addition(self, old self, message)
 
-  for recipient in message.recipients { @participants.add(recipient) }
+  @senders.add_all(message.senders)
+  @participants.add_all(message.senders)
+  @participants.add_all(message.recipients)
 }
 
 fn Tally.merge<size>(edit self, other: Tally<size>) {
@@ -104,6 +103,15 @@ fn Tally.merge<size>(edit self, other: Tally<size>) {
 
   @senders.merge(other.senders)
   @participants.merge(other.participants)
+}
+
+// Whether `after` is `before` with just this message's people added.
+pub spec fn is_addition<size>(after: Tally<size>, before: Tally<size>, message: Mail) -> Bool {
+  after.senders.registers == with_hashes(before.senders.registers, message.senders)
+    and after.participants.registers == with_hashes(
+      with_hashes(before.participants.registers, message.senders),
+      message.recipients,
+    )
 }
 
 pub spec fn is_merge<size>(merged: Tally<size>, a: Tally<size>, b: Tally<size>) -> Bool {

@@ -1,6 +1,6 @@
 fn sketch_of(hashes: [u64]) -> Sketch<4> {
   var sketch = Sketch.new<4>()
-  for hash in hashes { sketch.add(hash) }
+  sketch.add_all(hashes)
   sketch
 }
 
