@@ -23,17 +23,53 @@ pub type Census {
   pub readonly threads: Map<Label, Thread>,
 }
 
-pub fn Census.new() -> Census { Census { months: Map(), threads: Map() } }
+pub fn Census.new() -> Census {
+  claim result.months.is_empty() and result.threads.is_empty()
+
+  Census { months: Map(), threads: Map() }
+}
 
 pub fn Census.add(edit self, message: Mail) {
+  // The message's people are added to its month, and every other month is left alone.
+  claim every month: YearMonth? {
+    if is_in_month(message, month) {
+      @months.get(month) is some(after)
+        and is_addition(after, (old @months).get(month) else Tally.new(), message)
+    } else {
+      @months.get(month) == (old @months).get(month)
+    }
+  }
+
+  // The same goes for its thread, which opens with this message unless it has an earlier one.
+  claim every id: Label {
+    if message.thread == id {
+      @threads.get(id) is some(after)
+        and if (old @threads).get(id) is some(before) {
+          is_addition(after.tally, before.tally, message)
+            and after.opening == earlier(before.opening, Opening.of(message))
+        } else {
+          is_addition(after.tally, Tally.new(), message) and after.opening == Opening.of(message)
+        }
+    } else {
+      @threads.get(id) == (old @threads).get(id)
+    }
+  }
+
   month = message.sent_at.map(moment => time.date(moment).year_month())
   @months.get_or_insert_by(month, () => Tally.new()).add(message)
 
   id = message.thread else return
-  opening = Opening { sent_at: message.sent_at, subject: message.subject }
+  opening = Opening.of(message)
   edit thread = @threads.get_or_insert_by(id, () => Thread { opening, tally: Tally.new() })
   thread.opening = earlier(thread.opening, opening)
   thread.tally.add(message)
+}
+
+pub spec fn is_in_month(message: Mail, month: YearMonth?) -> Bool {
+  sent_at = message.sent_at else return month is none
+  month is some(known)
+    and known.year == time.date(sent_at).year
+    and known.month == time.date(sent_at).month
 }
 
 pub fn Census.merge_month(edit self, month: YearMonth?, tally: MonthTally) {
@@ -88,7 +124,12 @@ pub fn Census.all_months(self) -> MonthTally {
   all
 }
 
-fn Tally.new<size>() -> Tally<size> { Tally { senders: Sketch.new(), participants: Sketch.new() } }
+fn Tally.new<size>() -> Tally<size> {
+  claim result.senders.registers == sketch.empty(size)
+  claim result.participants.registers == sketch.empty(size)
+
+  Tally { senders: Sketch.new(), participants: Sketch.new() }
+}
 
 fn Tally.add<size>(edit self, message: Mail) {
   claim is_addition(self, old self, message)
@@ -118,6 +159,12 @@ pub spec fn is_merge<size>(merged: Tally<size>, a: Tally<size>, b: Tally<size>) 
   merged.senders.registers == merge_of(a.senders.registers, b.senders.registers)
     and merged.participants.registers
       == merge_of(a.participants.registers, b.participants.registers)
+}
+
+fn Opening.of(message: Mail) -> Opening {
+  claim result.sent_at == message.sent_at and result.subject == message.subject
+
+  Opening { sent_at: message.sent_at, subject: message.subject }
 }
 
 // Any date comes before none. The subject breaks a tie, so that the order of merging can't.
