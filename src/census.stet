@@ -114,13 +114,30 @@ pub fn Census.merge_thread(edit self, id: Label, thread: Thread) {
 
 // Months in the order of the calendar, with undated mail last.
 pub fn Census.sorted_months(self) -> List<YearMonth?> {
+  // No month is left out of the report or the saved file, and none is there twice.
+  claim is_permutation(result, @months.keys())
+
   @months.keys().sorted_by(month => (month is none, month?.year else 0, month?.month else 0))
 }
 
 // Everyone in the archive, counted once however many months they wrote in.
 pub fn Census.all_months(self) -> MonthTally {
+  // It holds every month, and nothing more: any other tally that holds them all holds it too.
+  claim every _, tally in @months { is_within(tally, result) }
+  claim every other: MonthTally {
+    if every _, tally in @months { is_within(tally, other) } { is_within(result, other) }
+  }
+
   var all: MonthTally = Tally.new()
-  for _, tally in @months { all.merge(tally) }
+  for _, tally in @months {
+    invariant every month, done in @months { _rest.has(month) or is_within(done, all) }
+    invariant every other: MonthTally {
+      if every _, each in @months { is_within(each, other) } { is_within(all, other) }
+    }
+
+    all.merge(tally)
+  }
+
   all
 }
 
@@ -142,6 +159,38 @@ fn Tally.add<size>(edit self, message: Mail) {
 fn Tally.merge<size>(edit self, other: Tally<size>) {
   claim is_merge(self, old self, other)
 
+  // The merge holds all that either side held, and nothing more.
+  claim is_within(other, self)
+  claim every part: Tally<size> {
+    if is_within(part, old self) { is_within(part, self) }
+  } by {
+    sketch.a_merge_holds_both(
+      part.senders.registers,
+      old @senders.registers,
+      other.senders.registers,
+    )
+    sketch.a_merge_holds_both(
+      part.participants.registers,
+      old @participants.registers,
+      other.participants.registers,
+    )
+  }
+
+  claim every whole: Tally<size> {
+    if is_within(old self, whole) and is_within(other, whole) { is_within(self, whole) }
+  } by {
+    sketch.a_merge_holds_no_more(
+      old @senders.registers,
+      other.senders.registers,
+      whole.senders.registers,
+    )
+    sketch.a_merge_holds_no_more(
+      old @participants.registers,
+      other.participants.registers,
+      whole.participants.registers,
+    )
+  }
+
   @senders.merge(other.senders)
   @participants.merge(other.participants)
 }
@@ -159,6 +208,11 @@ pub spec fn is_merge<size>(merged: Tally<size>, a: Tally<size>, b: Tally<size>) 
   merged.senders.registers == merge_of(a.senders.registers, b.senders.registers)
     and merged.participants.registers
       == merge_of(a.participants.registers, b.participants.registers)
+}
+
+pub spec fn is_within<size>(part: Tally<size>, whole: Tally<size>) -> Bool {
+  sketch.is_within(part.senders.registers, whole.senders.registers)
+    and sketch.is_within(part.participants.registers, whole.participants.registers)
 }
 
 fn Opening.of(message: Mail) -> Opening {

@@ -64,7 +64,7 @@ fn expect_row(rows: [Str], messages: [Sample]) {
   }
 }
 
-test "a few people are counted exactly, in each month and thread" (a: Samples, b: Samples)
+test "a few people are counted exactly, in each month, thread and all" (a: Samples, b: Samples)
     with scenarios {
   with_tool(() => {
     write_file("a", mailbox_of(a))
@@ -76,6 +76,10 @@ test "a few people are counted exactly, in each month and thread" (a: Samples, b
       rows = months.lines().filter(line => line.starts_with(month))
       expect_row(rows, all.filter(message => message.when.month == month))
     }
+
+    (senders, participants) = exact_counts(all)
+    expect months.lines().filter(line => line.starts_with("all")).map(line => printed_counts(line))
+      == [(some(senders), some(participants))]
 
     for topic in Topic.all {
       rows = (threads else "").lines().filter(line => line.ends_with("<{topic.name}@id>"))

@@ -75,6 +75,12 @@ pub spec fn counts(registers: [Register], hash: u64) -> Bool {
   register.merge(held, register.of_rank(rank_of(hash))) == held
 }
 
+// Whether merging `part` into `whole` would change nothing.
+pub spec fn is_within(part: [Register], whole: [Register]) -> Bool {
+  part.size == whole.size
+    and every slot in 0..whole.size { register.merge(whole[slot], part[slot]) == whole[slot] }
+}
+
 pub spec fn merge_of(a: [Register], b: [Register]) -> [Register] {
   require a.size == b.size
   claim result.size == a.size
@@ -167,5 +173,37 @@ pub proof fn nobody_is_counted_twice(registers: [Register], hashes: [u64]) {
 
   if hashes.size > 0 {
     nobody_is_counted_twice(registers, hashes[..hashes.size - 1])
+  }
+}
+
+// Whoever a part counts is counted in the whole.
+pub proof fn the_whole_counts_its_parts(part: [Register], whole: [Register], hash: u64) {
+  require whole.size > 0, is_within(part, whole), counts(part, hash)
+  claim counts(whole, hash)
+
+  spec slot = Int(hash) % whole.size
+  register.order_is_ignored(whole[slot], part[slot], register.of_rank(rank_of(hash)))
+}
+
+pub proof fn a_merge_holds_both(part: [Register], a: [Register], b: [Register]) {
+  require a.size == b.size, is_within(part, a) or is_within(part, b)
+  claim is_within(part, merge_of(a, b))
+
+  prove every slot in 0..a.size {
+    register.merge(merge_of(a, b)[slot], part[slot]) == merge_of(a, b)[slot]
+  } by {
+    register.order_is_ignored(a[slot], b[slot], part[slot])
+    register.order_is_ignored(b[slot], a[slot], part[slot])
+  }
+}
+
+pub proof fn a_merge_holds_no_more(a: [Register], b: [Register], whole: [Register]) {
+  require is_within(a, whole), is_within(b, whole)
+  claim is_within(merge_of(a, b), whole)
+
+  prove every slot in 0..a.size {
+    register.merge(whole[slot], merge_of(a, b)[slot]) == whole[slot]
+  } by {
+    register.order_is_ignored(whole[slot], a[slot], b[slot])
   }
 }
