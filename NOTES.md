@@ -47,6 +47,8 @@
 - Content-Length is ignored, since a false one would fill memory. So in a mailbox whose bodies aren't
   quoted, a body line that looks just like a separator begins a new message.
 - Subjects are cut to 200 bytes. So are thread IDs, which then end in `#` and a hash.
+- Only the first 64 KB of a Date, Subject, List-Post or ID field is read, so an ID that ends after
+  that isn't found.
 - If any input can't be read, no counts are printed and nothing is saved.
 - `--save` replaces only an empty file or saved registers, and never one of the run's inputs.
 - A saved file holds thread IDs and subjects as they were written. Senders and recipients are only

@@ -2,8 +2,9 @@
 import xxh
 import zone
 import extra/mbox
-import extra/mime { Headers }
+import extra/mime
 import ./address
+import ./header { Header }
 
 // The hash of a normalized address. Saved registers depend on it, so it must never change.
 pub type Person = u64
@@ -22,16 +23,16 @@ pub data Mail {
 }
 
 pub fn Mail.read(message: mbox.Message) -> Mail {
-  headers = Headers.parse(message.bytes)
+  headers = Header.of(message.bytes)
   list = mailing_list(headers)
   Mail {
     senders: senders(headers, list),
-    recipients: (people(headers, "to") + people(headers, "cc") + people(headers, "bcc")).filter(
-      person => person != list
-    ),
+    recipients: recipients(headers, list),
     sent_at: date(headers) else message.received_at,
     thread: thread_id(headers).map(id => id_label(id)),
-    subject: (headers.get_text("subject") else "").trim().first_bytes(max_label_bytes),
+    subject: mime.decode_header_text(headers.get("subject") else [])
+      .trim()
+      .first_bytes(max_label_bytes),
   }
 }
 
@@ -49,14 +50,23 @@ pub proof fn one_address_has_one_hash(a: Str, b: Str) {
   claim person(a) == person(b)
 }
 
-fn people(headers: Headers, field: Str) -> List<Person> {
-  headers.get_all(field)
-    .flat_map(value => mime.parse_mailboxes_lossy(value))
-    .filter_map(mailbox => person(mailbox.address))
+fn people(headers: Header, fields: [Str]) -> List<Person> {
+  var named = List<Person>()
+  for field in fields {
+    headers.each_address(field, written => if person(written) is some(found) { named.push(found) })
+  }
+
+  named
+}
+
+fn recipients(headers: Header, list: Person?) -> List<Person> {
+  var named = people(headers, ["to", "cc", "bcc"])
+  named.retain(person => person != list)
+  named
 }
 
 // The address of the list that passed the message on (RFC 2369), which isn't a person.
-fn mailing_list(headers: Headers) -> Person? {
+fn mailing_list(headers: Header) -> Person? {
   for link in mime.parse_message_ids(try headers.get("list-post")) {
     if link.lower_ascii().strip_prefix("mailto:") is some(rest) { return person(rest.cut('?').0) }
   }
@@ -65,12 +75,12 @@ fn mailing_list(headers: Headers) -> Person? {
 }
 
 // To pass DMARC, a list may put itself in From, and move the author to one of the other fields.
-fn senders(headers: Headers, list: Person?) -> List<Person> {
-  from = people(headers, "from")
+fn senders(headers: Header, list: Person?) -> List<Person> {
+  from = people(headers, ["from"])
   if not from.any(sender => sender == list) { return from }
 
   for field in ["x-original-from", "reply-to"] {
-    if people(headers, field).first_where(author => author != list) is some(author) {
+    if people(headers, [field]).first_where(author => author != list) is some(author) {
       return [author]
     }
   }
@@ -78,7 +88,7 @@ fn senders(headers: Headers, list: Person?) -> List<Person> {
   from
 }
 
-fn date(headers: Headers) -> Moment? {
+fn date(headers: Header) -> Moment? {
   parsed = try zone.parse_email_date((try headers.get("date")).utf8_lossy())
   if parsed.offset is not none { return parsed.moment() }
 
@@ -88,7 +98,7 @@ fn date(headers: Headers) -> Moment? {
 
 // Each message has to name its thread by itself, since following a chain of replies would mean
 // remembering every message.
-fn thread_id(headers: Headers) -> Text? {
+fn thread_id(headers: Header) -> Text? {
   for field in ["references", "in-reply-to", "message-id"] {
     value = headers.get(field) else continue
     if mime.parse_message_ids(value).first() is some(id) { return id }

@@ -2,6 +2,7 @@
 import system
 import extra/mbox
 import ./census { Census }
+import ./header
 import ./mail { Mail }
 
 // How many messages were read, and how many of them couldn't be counted in full.
@@ -20,7 +21,8 @@ pub fn count_mailbox<E>(
   reader.trusts_content_length = false
 
   while reader.next(next_chunk) is some(message) {
-    if message.is_folder_data() { continue }
+    // A folder's own record is small, and looking for it takes many times the size of the header.
+    if message.bytes.size <= header.max_piece_bytes and message.is_folder_data() { continue }
 
     found = Mail.read(message)
     counted.add(found)

@@ -1,5 +1,6 @@
 #!/usr/bin/env python3
 """Pipes large archives through the built program, and checks its counts and its peak memory."""
+import itertools
 import os
 import random
 import subprocess
@@ -76,6 +77,35 @@ def a_huge_message_is_read():
     assert peak < 3 * 300 * MB, f"a message of 300 MB took {peak // MB} MB"
 
 
+# Each header is its start, and then its unit over and over. After those come the participants.
+HUGE_HEADERS = [
+    (b"", b"a:\n", 2),
+    (b"", b"Cc:a\n", 3),
+    (b"References: <0@id>", b"<a>", 2),
+    (b"In-Reply-To: <", b"a", 2),
+    (b"List-Post: ", b"<a>", 2),
+    (b"Subject: ", b"\x80", 2),
+    (b"Date: ", b"\x80", 2),
+    (b"Subject: \x80\nContent-Type: text/plain", b";a=b", 2),
+]
+
+
+def scan_huge_header(pieces):
+    """Scans a message whose header has these 12 MB in it, and returns its month and the peak."""
+    after = [b"From: ann@x\nTo: bo@x\nReferences: <0@id>\n\n"]
+    rows, peak = run(["scan", "-"], itertools.chain([SEPARATOR], pieces, after))
+    assert rows[1][:2] == ["2024-01", "1"] and rows[-1][-1] == "<0@id>", rows
+    return rows[1], peak
+
+
+def a_huge_header_is_read():
+    for start, unit, participants in HUGE_HEADERS:
+        block = unit * (MB // len(unit))
+        row, peak = scan_huge_header([start, *[block] * 12, b"" if unit.endswith(b"\n") else b"\n"])
+        assert int(row[3]) == participants, (start, unit, row)
+        assert peak < 6 * 12 * MB, f"12 MB of {unit} after {start} took {peak // MB} MB"
+
+
 def a_thread_takes_about_a_kilobyte():
     threads = 200_000
     archive = (message(f"user{n}@x", "bo@x", 0, n) for n in range(threads))
@@ -86,7 +116,12 @@ def a_thread_takes_about_a_kilobyte():
 
 
 # A child's peak memory starts from this script's, so each check gets a fresh copy of the script.
-for check in [many_people_take_no_more_memory, a_huge_message_is_read, a_thread_takes_about_a_kilobyte]:
+for check in [
+    many_people_take_no_more_memory,
+    a_huge_message_is_read,
+    a_huge_header_is_read,
+    a_thread_takes_about_a_kilobyte,
+]:
     if os.fork() == 0:
         check()
         os._exit(0)
