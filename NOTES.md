@@ -49,6 +49,8 @@
 - Subjects are cut to 200 bytes. So are thread IDs, which then end in `#` and a hash.
 - Only the first 64 KB of a Date, Subject, List-Post or ID field is read, so an ID that ends after
   that isn't found.
+- A list of addresses is read in full, 64 KB at a time. One entry that's longer than that is skipped,
+  or is taken for several if it has commas or semicolons inside it.
 - If any input can't be read, no counts are printed and nothing is saved.
 - `--save` replaces only an empty file or saved registers, and never one of the run's inputs.
 - A saved file holds thread IDs and subjects as they were written. Senders and recipients are only

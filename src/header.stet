@@ -47,7 +47,7 @@ pub fn Header.each_address(self, name: Str, visit: fn(Str)) {
     :long(long) => {
       var at: Size = 0
       while next_value(long.raw, name, edit at) is some(value) {
-        each_address_in(long.decoded(value), visit)
+        each_piece(value, long.piece_bytes, piece => each_address_in(long.decoded(piece), visit))
       }
     }
   }
@@ -55,6 +55,73 @@ pub fn Header.each_address(self, name: Str, visit: fn(Str)) {
 
 fn each_address_in(list: [u8], visit: fn(Str)) {
   for mailbox in mime.parse_mailboxes_lossy(list) { visit(mailbox.address) }
+}
+
+// Cuts a list of addresses between its entries, and skips any entry that's longer than a piece.
+fn each_piece(list: [u8], piece_bytes: Size, visit: fn([u8])) {
+  var rest = list
+  while rest.size > piece_bytes {
+    if best_separator(rest[..=piece_bytes]) is some(at) {
+      visit(rest[..at])
+      rest = rest[at + 1..]
+    } else {
+      rest = rest[(rest.find_in(separators) else return) + 1..]
+    }
+  }
+
+  visit(rest)
+}
+
+const separators = ascii_set(",;")
+
+// Finds a late separator at which a list can be cut. The best comes after an address, since the one
+// in `Lee, Ann <ann@x>` is part of a name. One in quotes or brackets is a last resort, for when
+// they're never closed.
+fn best_separator(list: [u8]) -> Size? {
+  claim if result is some(at) { at < list.size and separators.has(list[at]) }
+  claim (result is none) == list.all(c => not separators.has(c))
+
+  var after_address: Size? = none, after_words: Size? = none, enclosed: Size? = none
+  var nesting = Nesting {}, has_address = false
+  for at, c in list {
+    if nesting.encloses(c) {
+      if separators.has(c) { enclosed = at }
+    } else if separators.has(c) {
+      if has_address { after_address = at } else { after_words = at }
+      has_address = false
+    } else if c == '@' or c == '>' {
+      has_address = true
+    }
+  }
+
+  after_address else after_words else enclosed
+}
+
+// What the bytes of an address list have opened so far, and not yet closed.
+type Nesting {
+  in_quotes: Bool = false,
+  comments: Int = 0,
+  in_brackets: Bool = false,
+  is_escaped: Bool = false,
+}
+
+// Takes the next byte, and returns whether it's escaped or inside something.
+fn Nesting.encloses(edit self, c: u8) -> Bool {
+  if @is_escaped or c == '\\' {
+    @is_escaped = not @is_escaped
+    return true
+  }
+
+  if @in_quotes {
+    @in_quotes = c != '"'
+  } else if c == '(' or @comments > 0 {
+    @comments += Int(c == '(') - Int(c == ')')
+  } else {
+    @in_quotes = c == '"'
+    @in_brackets = c == '<' or (@in_brackets and c != '>')
+  }
+
+  @in_quotes or @comments > 0 or @in_brackets
 }
 
 // Unfolds a value and converts its charset, by making a short header of it.

@@ -81,6 +81,12 @@ def a_huge_message_is_read():
 HUGE_HEADERS = [
     (b"", b"a:\n", 2),
     (b"", b"Cc:a\n", 3),
+    (b"Cc: ", b"a,", 3),
+    (b"Cc: ", b"a@b;", 3),
+    (b"Cc: ", b"Team:;", 2),
+    (b'Cc: "', b"a@b,", 4),
+    (b"Cc: ", b"a", 2),
+    (b"Cc: ", b"(", 2),
     (b"References: <0@id>", b"<a>", 2),
     (b"In-Reply-To: <", b"a", 2),
     (b"List-Post: ", b"<a>", 2),
@@ -103,7 +109,17 @@ def a_huge_header_is_read():
         block = unit * (MB // len(unit))
         row, peak = scan_huge_header([start, *[block] * 12, b"" if unit.endswith(b"\n") else b"\n"])
         assert int(row[3]) == participants, (start, unit, row)
-        assert peak < 6 * 12 * MB, f"12 MB of {unit} after {start} took {peak // MB} MB"
+        # Beside the message, each address that it names takes 8 bytes.
+        addresses = 12 * MB // len(unit) if participants > 2 else 0
+        assert peak < 4 * 12 * MB + 8 * addresses, f"12 MB of {unit} after {start} took {peak // MB} MB"
+
+
+def a_huge_list_of_recipients_is_counted():
+    people = 300_000
+    entries = (b'"Lee, Ann" <user%06d@example.org>,\n     ' % n for n in range(people))
+    row, peak = scan_huge_header(itertools.chain([b"To: "], entries, [b"bo@x\n"]))
+    assert holds(row[4], people + 2), row
+    assert peak < 4 * 12 * MB, f"a To field of 12 MB took {peak // MB} MB"
 
 
 def a_thread_takes_about_a_kilobyte():
@@ -120,6 +136,7 @@ for check in [
     many_people_take_no_more_memory,
     a_huge_message_is_read,
     a_huge_header_is_read,
+    a_huge_list_of_recipients_is_counted,
     a_thread_takes_about_a_kilobyte,
 ]:
     if os.fork() == 0:
