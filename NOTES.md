@@ -43,7 +43,8 @@
   read, the separator line's date is used, and failing that the month is `undated`.
 - A message with no ID of any kind counts in its month, and in no thread. Standard error says how
   many messages had no sender, date or ID, and the exit code is still 0.
-- The record that Dovecot and Alpine keep at the top of a folder isn't counted.
+- The record that Dovecot and Alpine keep at the top of a folder isn't counted. It has an X-IMAP
+  field, and FOLDER INTERNAL DATA in its subject.
 - Content-Length is ignored, since a false one would fill memory. So in a mailbox whose bodies aren't
   quoted, a body line that looks just like a separator begins a new message.
 - Subjects are cut to 200 bytes. So are thread IDs, which then end in `#` and a hash.

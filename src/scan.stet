@@ -21,16 +21,23 @@ pub fn count_mailbox<E>(
   reader.trusts_content_length = false
 
   while reader.next(next_chunk) is some(message) {
-    // A folder's own record is small, and looking for it takes many times the size of the header.
-    if message.bytes.size <= header.max_piece_bytes and message.is_folder_data() { continue }
-
     found = Mail.read(message)
+    if is_folder_record(message, found.subject) { continue }
+
     counted.add(found)
     summary.messages += 1
     summary.no_sender += Int(found.senders.is_empty())
     summary.no_date += Int(found.sent_at is none)
     summary.no_thread += Int(found.thread is none)
   }
+}
+
+// extra/mbox only looks for an X-IMAP field, which real mail can have too. That takes many times
+// the size of the header, but a record is always small.
+fn is_folder_record(message: mbox.Message, subject: Str) -> Bool {
+  subject.contains("FOLDER INTERNAL DATA")
+    and message.bytes.size <= header.max_piece_bytes
+    and message.is_folder_data()
 }
 
 pub fn Summary.text(self) -> Text {

@@ -33,3 +33,9 @@ test "a mail program's own record isn't mail" {
   )
   expect counted == Census.new() and summary == Summary {}
 }
+
+test "mail that has just a part of that record is counted" {
+  part = each("X-IMAP: 1705312800 0000000001", "Subject: Re: FOLDER INTERNAL DATA")
+  (_, summary) = scan_in_chunks("From -\nFrom: ann@example.org\n{part}\n\n", 4096)
+  expect summary.messages == 1
+}

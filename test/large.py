@@ -80,6 +80,7 @@ def a_huge_message_is_read():
 # Each header is its start, and then its unit over and over. After those come the participants.
 HUGE_HEADERS = [
     (b"", b"a:\n", 2),
+    (b"Subject: FOLDER INTERNAL DATA\n", b"a:\n", 2),
     (b"", b"Cc:a\n", 3),
     (b"Cc: ", b"a,", 3),
     (b"Cc: ", b"a@b;", 3),
