@@ -103,6 +103,7 @@ fn run(options: Options) {
     io.save_with(out.path(), add => {
       counted = take_census(options.command)
       saved.write(counted, add)
+      check_replaceable(out, options.command)  // An archive may have been put there meanwhile.
     })
   } else {
     counted = take_census(options.command)

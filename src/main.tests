@@ -149,6 +149,21 @@ test "--save never replaces an archive or an input" with scenarios {
   })
 }
 
+// As in `download | tee a | census scan - --save a`.
+test "--save doesn't replace an archive that arrives during the scan" with scenarios {
+  was_empty = each(false, true)
+  with_tool(() => {
+    if was_empty { write_file("a", "") }
+    process = start_command("scan - --save a")
+    process.type_text(january)
+    scenarios.wait(1s)
+    write_file("a", january)
+    process.close_input()
+    expect process.wait_for_exit(1m) == 1
+    expect read_file("a") == january
+  })
+}
+
 test "a file that can't be saved is reported before any mail is read" with scenarios {
   with_tool(() => {
     expect run_command("scan january.mbox --save nowhere/a")
