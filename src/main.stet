@@ -25,7 +25,20 @@ type Inputs = List<cli.FileOrDash> where it.size > 0
 // Why the run stopped, in words for the user.
 type Failure { message: Text }
 
+// The program has one way to change a file, and only uses it on a path that has passed the check.
+claim never uses files except [files.read, io.save_with]
+
+claim before io.save_with(path, _, _) {
+  last check_replaceable(out, _) returned _ and out.path() == path
+}
+
+// Nothing is saved or printed unless the whole count has succeeded.
+claim before saved.write(_, _) { take_census returned _ }
+claim before report.write(_, _) { take_census returned _ }
+
 fn scan_mailboxes(mailboxes: Inputs) -> Census {
+  claim if succeeds { scan.count_mailbox.calls.size == mailboxes.size }
+
   var counted = Census.new(), summary = scan.Summary {}
   for mailbox in mailboxes {
     var input = io.reader_or_stdin(mailbox.path())
@@ -43,6 +56,8 @@ fn scan_mailboxes(mailboxes: Inputs) -> Census {
 }
 
 fn merge_files(files: Inputs) -> Census {
+  claim if succeeds { saved.merge_into.calls.size == files.size }
+
   var counted = Census.new()
   for file in files {
     var input = io.reader_or_stdin(file.path())
@@ -65,6 +80,13 @@ fn read_up_to(edit input: io.Reader, size: Size) -> List<u8> {
 }
 
 fn take_census(command: Command) -> Census {
+  // No failure to open or read an input is passed over.
+  claim if succeeds {
+    io.reader_or_stdin never failed
+      and scan.count_mailbox never failed
+      and saved.merge_into never failed
+  }
+
   match command {
     :scan(mailboxes) => scan_mailboxes(mailboxes)
     :merge(files) => merge_files(files)
@@ -74,6 +96,20 @@ fn take_census(command: Command) -> Census {
 // Only saved registers or an empty file may be replaced. Otherwise `scan --save *.mbox` would
 // destroy the first mailbox.
 fn check_replaceable(out: cli.File, command: Command) {
+  claim if succeeds {
+    any io.stat(path) returned found {
+      path == out.path()
+        and if found is some(existing) {
+          existing.kind is :file
+            and (existing.size <= 0
+              or (any io.open(opened) returned _ { opened == path }
+                and any io.File.read_exact(_, at, _) returned start {
+                  at == 0 and start == saved.signature.bytes
+                }))
+        }
+    }
+  }
+
   existing = io.stat(out.path()) else return
 
   // Two merges that both added to one running total could lose each other's work.
@@ -93,7 +129,10 @@ fn check_replaceable(out: cli.File, command: Command) {
 }
 
 fn run(options: Options) {
-  claim before io.save_with(_, _, _) { check_replaceable returned _ }
+  // The check is made again once the count is written, just before the file is replaced.
+  claim if succeeds {
+    after saved.write returned _ { check_replaceable returned _ }
+  }
 
   var counted = Census.new()
   if options.save is some(out) {
