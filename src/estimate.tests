@@ -1,4 +1,5 @@
 import xxh
+import ./census { month_registers }
 import ./sketch { Sketch }
 
 // Gives each trial its own people.
@@ -29,6 +30,27 @@ test "the range holds the true count 19 times in 20, and estimates aren't biased
 
   expect misses <= trials / 20
   expect (total - people * trials).abs() <= people * trials / 100
+}
+
+test "a month's range, which is eight times narrower, holds the true count too" {
+  set_time_limit(120s)
+  sizes = [30, 1000, 10_000, 50_000]
+  trials = 200
+  var misses = 0
+  for trial in 0..trials {
+    var month = Sketch.new<month_registers>()
+    for people in 1..=50_000 {
+      month.add(xxh.xxh64(u64(people).le_bytes(), u64(trial)))
+      if not sizes.has(people) { continue }
+
+      found = estimate(month.registers)
+      misses += Int(not (found.low <= people <= found.high))
+      expect (found.count - people).abs() <= people / 40 + 1
+      expect found.high - found.low <= found.count / 40 + 2
+    }
+  }
+
+  expect misses <= trials * sizes.size / 20
 }
 
 test "the fullest registers, and the most lopsided, have an estimate" {

@@ -1,4 +1,6 @@
 // These tests run the real main on a simulated machine.
+import codec
+import sha256
 import server/scenarios {
   CommandResult, check_all_or_nothing, check_concurrent, read_file, read_file_bytes, run_command,
   start_command, write_file,
@@ -117,6 +119,15 @@ test "merging saved runs in any order gives what one run gives" with scenarios {
     }
 
     expect run_command("merge a -", input: read_file_bytes("b") else []).stdout == whole.stdout
+  })
+}
+
+// Old files would merge wrongly with new ones if this changed and `saved.signature` didn't.
+test "the same mail is saved as the first version saved it" with scenarios {
+  with_tool(() => {
+    _ = run_command("scan january.mbox february.mbox --save a")
+    expect codec.hex(sha256.sha256(read_file_bytes("a") else []))
+      == "e286d5a7cfe0c5c5cdba41f6e5b9b08e8578351f0fb7ee186644a38fdf95a669"
   })
 }
 

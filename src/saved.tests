@@ -27,6 +27,21 @@ test "saved registers read back as they were" (messages: Samples) {
   expect load(file_of(counted)) == counted
 }
 
+test "a thread with the longest labels, at the ends of the calendar, reads back" {
+  var counted = Census.new()
+  label = "é".repeat(mail.max_label_bytes / 2)
+  sent_at = time.parse(each("0000-01-01T00:00:00Z", "9999-12-31T23:59:59Z"))
+  counted.add(mail.Mail {
+    senders: [0],
+    recipients: [u64.max_value()],
+    sent_at,
+    thread: label,
+    subject: label,
+  })
+
+  expect sent_at is not none and load(file_of(counted)) == counted
+}
+
 test "the order of the mail doesn't change the file" (messages: Samples) {
   expect file_of(census_of(messages)) == file_of(census_of(messages.reversed()))
 }
