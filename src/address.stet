@@ -28,8 +28,6 @@ fn unmask(take address: List<Char>) -> List<Char> {
   if address.has('@') { return address }
 
   for at in reverse 0..address.size {
-    invariant every later in at..address.size { not has_mask_at(address, later) }
-
     if address[at..] is [' ', 'a', 't', ' ', ..] {
       return address[..at] + ['@'] + address[at + 4..]
     }
@@ -98,21 +96,10 @@ pub proof fn normalizing_twice_changes_nothing(address: [Char]) {
   claim normal_form(normal_form(address)) == normal_form(address)
 
   spec plain = respelled(address)
-  prove every c in plain { fold_char(c) == c and not is_quoting(c) }
   spec whole = unmasked(plain)
-  prove fold_char('@') == '@'
   prove every c in whole { fold_char(c) == c and not is_quoting(c) }
-  prove not is_masked(whole)
   spec normal = untagged(whole)
-  untagging_adds_no_mask(whole)
-  prove unmasked(normal) == normal
-  prove normal.map(c => fold_char(c)) == normal
   prove respelled(normal) == normal
-}
-
-proof fn untagging_adds_no_mask(address: [Char]) {
-  require not is_masked(address)
-  claim not is_masked(untagged(address))
 }
 
 pub proof fn case_is_ignored(a: [Char], b: [Char]) {
@@ -136,8 +123,6 @@ pub proof fn a_tag_is_ignored(name: [Char], tag: [Char], domain: [Char]) {
   respelled_join(name + ['+'] + tag + ['@'], domain)
   respelled_join(name, ['@'])
   respelled_join(name + ['@'], domain)
-  prove respelled(name + ['+'] + tag + ['@'] + domain).has('@')
-  prove respelled(name + ['@'] + domain).has('@')
   untagged_ignores_tag(respelled(name), respelled(tag), respelled(domain))
 }
 
@@ -150,7 +135,6 @@ pub proof fn a_local_tag_is_ignored(name: [Char], tag: [Char]) {
   prove respelled(['+']) == ['+']
 
   respelled_join(name, ['+'])
-  respelled_join(name + ['+'], tag)
   prove every c in respelled(name) { c != '@' and c != ' ' }
   prove every c in respelled(tag) { c != '@' and c != ' ' }
   prove respelled(name).size > 0
@@ -172,9 +156,7 @@ pub proof fn a_mask_is_ignored(name: [Char], domain: [Char]) {
   prove respelled([' ', 'a', 't', ' ']) == [' ', 'a', 't', ' ']
 
   respelled_join(name, [' ', 'a', 't', ' '])
-  respelled_join(name + [' ', 'a', 't', ' '], domain)
   respelled_join(name, ['@'])
-  respelled_join(name + ['@'], domain)
   unmasked_restores_at(respelled(name), respelled(domain))
 }
 
@@ -182,10 +164,6 @@ proof fn unmasked_restores_at(name: [Char], domain: [Char]) {
   require not name.has('@'), not domain.has('@'), not domain.has(' ')
   claim unmasked(name + [' ', 'a', 't', ' '] + domain) == name + ['@'] + domain
   claim unmasked(name + ['@'] + domain) == name + ['@'] + domain
-
-  spec masked = name + [' ', 'a', 't', ' '] + domain
-  prove has_mask_at(masked, name.size)
-  prove last_mask(masked, masked.size) == name.size
 }
 
 proof fn respelled_join(a: [Char], b: [Char]) {

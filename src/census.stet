@@ -164,6 +164,7 @@ fn Tally.merge<size>(edit self, other: Tally<size>) {
   claim every part: Tally<size> {
     if is_within(part, old self) { is_within(part, self) }
   } by {
+    // The same argument serves for both sketches.
     sketch.a_merge_holds_both(
       part.senders.registers,
       old @senders.registers,
@@ -179,6 +180,7 @@ fn Tally.merge<size>(edit self, other: Tally<size>) {
   claim every whole: Tally<size> {
     if is_within(old self, whole) and is_within(other, whole) { is_within(self, whole) }
   } by {
+    // So does this one.
     sketch.a_merge_holds_no_more(
       old @senders.registers,
       other.senders.registers,

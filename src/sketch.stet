@@ -22,11 +22,7 @@ pub fn Sketch.add<size>(edit self, hash: u64) {
 pub fn Sketch.add_all<size>(edit self, hashes: [u64]) {
   claim @registers == with_hashes(old @registers, hashes)
 
-  for done, hash in hashes {
-    invariant @registers == with_hashes(old @registers, hashes[..done])
-
-    @add(hash)
-  }
+  for hash in hashes { @add(hash) }
 }
 
 pub fn Sketch.merge<size>(edit self, other: Sketch<size>) {
@@ -126,7 +122,6 @@ pub proof fn merged_runs_equal_one_run(size: Int, first: [u64], second: [u64]) {
   adding_before_or_after_a_merge(empty(size), run, second)
   order_is_ignored(run, with_hashes(empty(size), second), run)
   prove every slot in 0..size { register.merge(0, run[slot]) == run[slot] }
-  prove merge_of(empty(size), run) == run
   adding_in_batches(empty(size), first, second)
 }
 
