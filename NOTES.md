@@ -37,6 +37,8 @@
   aren't `i`. Quotes and backslashes are dropped. Dots are kept.
 - Mailman's `ann at example.org` is `ann@example.org`. In an address with no `@`, the last ` at `
   stands for it, once the quotes and backslashes are gone.
+- Words with no `@` just before a named address are part of its name, as in `Lee, Ann <ann@x>`. So a
+  Mailman address in that place isn't counted.
 - The address in a message's List-Post isn't one of its recipients. If that address is in From, the
   sender is the first other address in X-Original-From or Reply-To, if there is one.
 - Months are in UTC, by the Date field. A date with no known zone is taken as UTC. If Date can't be
@@ -53,6 +55,7 @@
 - A list of addresses is read in full, 64 KB at a time. One entry that's longer than that is skipped,
   or is taken for several if it has commas or semicolons inside it.
 - If any input can't be read, no counts are printed and nothing is saved.
-- `--save` replaces only an empty file or saved registers, and never one of the run's inputs.
+- `--save` replaces only an empty file or saved registers, and never one of the run's inputs. It
+  can't tell which file standard input comes from.
 - A saved file holds thread IDs and subjects as they were written. Senders and recipients are only
   in its registers.
