@@ -123,6 +123,10 @@ pub proof fn a_tag_is_ignored(name: [Char], tag: [Char], domain: [Char]) {
   respelled_join(name + ['+'] + tag + ['@'], domain)
   respelled_join(name, ['@'])
   respelled_join(name + ['@'], domain)
+
+  // Respelling gives the domain no @ of its own, and leaves something of the name.
+  respelling_adds_no_at(domain)
+  prove respelled(name).size > 0
   untagged_ignores_tag(respelled(name), respelled(tag), respelled(domain))
 }
 
@@ -164,6 +168,11 @@ proof fn unmasked_restores_at(name: [Char], domain: [Char]) {
   require not name.has('@'), not domain.has('@'), not domain.has(' ')
   claim unmasked(name + [' ', 'a', 't', ' '] + domain) == name + ['@'] + domain
   claim unmasked(name + ['@'] + domain) == name + ['@'] + domain
+}
+
+proof fn respelling_adds_no_at(text: [Char]) {
+  require every c in text { folds_cleanly(c) }, not text.has('@')
+  claim not respelled(text).has('@')
 }
 
 proof fn respelled_join(a: [Char], b: [Char]) {
