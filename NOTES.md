@@ -13,8 +13,8 @@
    a message or was sent one. Senders are also counted by themselves, for both months and threads.
 4. **May a thread be split to keep memory bounded?** Following chains of replies would mean
    remembering every message, so a message's thread is the first ID in its References, or else in
-   its In-Reply-To, or else its own. A reply to a reply that has no References, or whose mail program
-   dropped the first of them, is listed as a separate thread. Months aren't affected.
+   its In-Reply-To, or else its own. A reply to a reply that has no References, or whose mail
+   program dropped the first of them, is listed as a separate thread. Months aren't affected.
 5. **Should files that an earlier version saved still merge?** They do. But that version read an
    address with no `@` differently if it had ` at ` twice, or quoting inside the ` at `, so such a
    person can count twice when an old file is merged with a new one. Refusing every old file seemed
@@ -47,13 +47,13 @@
   many messages had no sender, date or ID, and the exit code is still 0.
 - The record that Dovecot and Alpine keep at the top of a folder isn't counted. It has an X-IMAP
   field, and FOLDER INTERNAL DATA in its subject.
-- Content-Length is ignored, since a false one would fill memory. So in a mailbox whose bodies aren't
-  quoted, a body line that looks just like a separator begins a new message.
+- Content-Length is ignored, since a false one would fill memory. So in a mailbox whose bodies
+  aren't quoted, a body line that looks just like a separator begins a new message.
 - Subjects are cut to 200 bytes. So are thread IDs, which then end in `#` and a hash.
 - Only the first 64 KB of a Date, Subject, List-Post or ID field is read, so an ID that ends after
   that isn't found.
-- A list of addresses is read in full, 64 KB at a time. One entry that's longer than that is skipped,
-  or is taken for several if it has commas or semicolons inside it.
+- A list of addresses is read in full, 64 KB at a time. One entry that's longer than that is
+  skipped, or is taken for several if it has commas or semicolons inside it.
 - If any input can't be read, no counts are printed and nothing is saved.
 - `--save` replaces only an empty file or saved registers, and never one of the run's inputs. It
   can't tell which file standard input comes from.

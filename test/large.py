@@ -108,11 +108,13 @@ def scan_huge_header(pieces):
 def a_huge_header_is_read():
     for start, unit, participants in HUGE_HEADERS:
         block = unit * (MB // len(unit))
-        row, peak = scan_huge_header([start, *[block] * 12, b"" if unit.endswith(b"\n") else b"\n"])
+        ending = b"" if unit.endswith(b"\n") else b"\n"
+        row, peak = scan_huge_header([start, *[block] * 12, ending])
         assert int(row[3]) == participants, (start, unit, row)
         # Beside the message, each address that it names takes 8 bytes.
         addresses = 12 * MB // len(unit) if participants > 2 else 0
-        assert peak < 4 * 12 * MB + 8 * addresses, f"12 MB of {unit} after {start} took {peak // MB} MB"
+        limit = 4 * 12 * MB + 8 * addresses
+        assert peak < limit, f"12 MB of {unit} after {start} took {peak // MB} MB"
 
 
 def a_huge_list_of_recipients_is_counted():
