@@ -104,6 +104,13 @@ test "a thread is named by its first reference, or else the parent, or else the 
   expect read_header([own]).thread == "3@x"
 }
 
+test "a reply from MH joins its parent's thread" {
+  expect read_header([
+    "In-Reply-To: Message from Bo Diaz <bo@example.org>",
+    `   of "Mon, 15 Jan 2024 10:00:00 GMT." <tea@example.org>`,
+  ]).thread == "tea@example.org"
+}
+
 test "long IDs and subjects are cut short, and the IDs stay apart" {
   long = "é".repeat(5000)
   first = read_header(["Message-ID: <{long}1@x>", "Subject: a{long}"])
