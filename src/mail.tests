@@ -111,6 +111,37 @@ test "a reply from MH joins its parent's thread" {
   ]).thread == "tea@example.org"
 }
 
+// How mail programs have described a parent. Some leave out its ID.
+table Description | text: Str {
+  mh              | `Message from WHO of "WHEN" ID`
+  mh_with_no_id   | `Message from WHO of "WHEN"`
+  mush            | "Mail from WHO dated WHEN ID"
+  rmail           | "WHO's message of WHEN ID"
+  gnus_with_no_id | `WHO's message of "WHEN"`
+  gnus            | `ID (WHO's message of "WHEN")`
+  quoted          | `"WHO" ID`
+  elm             | `ID from "WHO" at WHEN`
+  mutt            | "ID; from WHO on WHEN"
+  id_in_words     | "Your message ID of WHEN"
+  id_then_author  | "Message ID from WHO of WHEN"
+  quoted_id       | `Your message "ID"`
+}
+
+test "a reply's thread is its parent's or its own, however the parent is described" {
+  description = each(Description.all).text
+  who = each("Bo", "bo@x (Bo)", "Bo <bo@x>", "<bo@x>")
+  described = description
+    .replace("WHO", who)
+    .replace("WHEN", "Mon, 15 Jan 2024 10:00:00 GMT")
+    .replace("ID", "<parent@x>")
+    .replace(" ", each(" ", "\r\n\t"))
+
+  // A reply to this reply may copy the words into its References.
+  field = each("In-Reply-To", "References")
+  expect read_header(["{field}: {described}", "Message-ID: <own@x>"]).thread
+    == if description.contains("ID") { "parent@x" } else { "own@x" }
+}
+
 test "long IDs and subjects are cut short, and the IDs stay apart" {
   long = "é".repeat(5000)
   first = read_header(["Message-ID: <{long}1@x>", "Subject: a{long}"])
