@@ -45,6 +45,8 @@
   read, the separator line's date is used, and failing that the month is `undated`.
 - A message with no ID of any kind counts in its month, and in no thread. Standard error says how
   many messages had no sender, date or ID, and the exit code is still 0.
+- An author's address isn't taken for an ID in `Message from Bo <bo@x> of DATE <ID>`,
+  `Bo <bo@x>'s message` or `"Bo <bo@x>" <ID>`. Anything else in angle brackets is.
 - The record that Dovecot and Alpine keep at the top of a folder isn't counted. It has an X-IMAP
   field, and FOLDER INTERNAL DATA in its subject.
 - Content-Length is ignored, since a false one would fill memory. So in a mailbox whose bodies
