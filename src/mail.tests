@@ -44,6 +44,15 @@ test "one person has one hash, however the address is written" {
   expect read_header(["From: {from}"]).senders == hashes(["ann@example.org"])
 }
 
+test "a masked address is counted when a named one follows it" {
+  expect read_header(["To: ann at example.org, Bo <bo@example.org>"]).recipients
+    == hashes(["ann@example.org", "bo@example.org"])
+}
+
+test "a masked address keeps its domain when its tag ends in a dot" {
+  expect read_header(["From: ann+jr. at example.org"]).senders == hashes(["ann@example.org"])
+}
+
 // The parts that normalizing treats specially, which random text would seldom put together.
 table Part  | text: Str {
   name      | "Ann"
