@@ -65,6 +65,7 @@ table Entry      | text: Str {
   escaped        | `kit@y\,k@x`
   route          | "<@y,@z:hal@x>"
   group          | "Team: ida@x, jo@x;"
+  masked         | "lu at x.org"
 }
 
 test "where a list is cut doesn't change its addresses" (entries: List<Entry>, room: u8) {

@@ -53,6 +53,34 @@ test "a masked address keeps its domain when its tag ends in a dot" {
   expect read_header(["From: ann+jr. at example.org"]).senders == hashes(["ann@example.org"])
 }
 
+table Entry     | text: Str                          | person: Str {
+  bare          | "ann@x.org"                        | "ann@x.org"
+  tagged        | "Ann+jr.@x.org"                    | "ann@x.org"
+  quoted        | `"ann+me at y.org, too"@x.org`     | "ann@x.org"
+  dotted        | "bo.@x.co.jp"                      | "bo.@x.co.jp"
+  commented     | "cy@x.org (Cy at y.org, and Di)"   | "cy@x.org"
+  named         | "Di <di@x.org>"                    | "di@x.org"
+  name_with_at  | "Eva at Work, Lee <eva@x.org>"     | "eva@x.org"
+  name_and_site | "Lee, Flo at y.org <flo@x.org>"    | "flo@x.org"
+  name_and_note | "Lee (at y.org, too), Gus <gus@x>" | "gus@x"
+  group         | "Team: hal@x.org;"                 | "hal@x.org"
+}
+
+table Mask | text: Str {
+  unmasked | "@"
+  mailman  | " at "
+  capitals | " AT "
+  folded   | "\r\n\tat "
+  spaced   | "  at  "
+}
+
+test "a list names the same people, whichever of them are masked" (entries: List<(Entry, Mask)>) {
+  // Only a domain with a dot tells a masked address from a name.
+  list = entries.map(((entry, mask)) => entry.text.replace("@x.", "{mask.text}x."))
+  expect read_header(["To: {list.join(", ")}"]).recipients
+    == hashes(entries.map(((entry, _)) => entry.person))
+}
+
 // The parts that normalizing treats specially, which random text would seldom put together.
 table Part  | text: Str {
   name      | "Ann"
