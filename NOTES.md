@@ -37,8 +37,8 @@
   aren't `i`. Quotes and backslashes are dropped. Dots are kept.
 - Mailman's `ann at example.org` is `ann@example.org`. In an address with no `@`, the last ` at `
   stands for it, once the quotes and backslashes are gone.
-- Words with no `@` just before a named address are part of its name, as in `Lee, Ann <ann@x>`. So a
-  Mailman address in that place isn't counted.
+- Words with no `@` just before a named address are part of its name, as in `Lee, Ann <ann@x>`. But
+  words that end in ` at ` and a domain with a dot are an address, even there.
 - The address in a message's List-Post isn't one of its recipients. If that address is in From, the
   sender is the first other address in X-Original-From or Reply-To, if there is one.
 - Months are in UTC, by the Date field. A date with no known zone is taken as UTC. If Date can't be

@@ -54,7 +54,36 @@ pub fn Header.each_address(self, name: Str, visit: fn(Str)) {
 }
 
 fn each_address_in(list: [u8], visit: fn(Str)) {
-  for mailbox in mime.parse_mailboxes_lossy(list) { visit(mailbox.address) }
+  for mailbox in mime.parse_mailboxes_lossy(unmasked(list)) { visit(mailbox.address) }
+}
+
+// extra/mime only knows an address by its @, and would take `ann at x.org, Bo <bo@x>` for one name
+// and Bo's address. A mask that could be part of a name is left for address.normalize.
+fn unmasked(list: [u8]) -> List<u8> {
+  if not list.words().any(word => word.equals_no_case_ascii("at")) { return list }
+
+  var plain = copy list, nesting = Nesting {}
+  for at, c in list {
+    _ = nesting.encloses(c)
+    if is_mask(list, at) and not nesting.in_quotes and nesting.comments == 0 {
+      plain[at..at + 2].copy_from("@ ")  // Spaces around an @ are dropped.
+    }
+  }
+
+  plain
+}
+
+const domain_ends = ascii_set(" \t\r\n,;()<>@\"")
+
+// Whether the word "at" begins here, and is followed by a domain with a dot, and by no more words.
+fn is_mask(list: [u8], at: Size) -> Bool {
+  if at == 0 { return false }
+  [' ' | '\t', 'a' | 'A', 't' | 'T', space, ..] = list[at - 1..] else return false
+  if not space.is_space() { return false }
+
+  rest = list[at + 2..].trim_start()
+  size = rest.find_in(domain_ends) else rest.size
+  rest[..size].has('.') and (rest[size..].trim_start().first() else ',') is ',' | ';' | '>' | '('
 }
 
 // Cuts a list of addresses between its entries, and skips any entry that's longer than a piece.
@@ -89,7 +118,7 @@ fn best_separator(list: [u8]) -> Size? {
     } else if separators.has(c) {
       if has_address { after_address = at } else { after_words = at }
       has_address = false
-    } else if c == '@' or c == '>' {
+    } else if c == '@' or c == '>' or is_mask(list, at) {
       has_address = true
     }
   }
