@@ -98,6 +98,13 @@ test "an address and its normal form are one person" (parts: List<Part>) {
   expect person(Text.from_chars(address.normalize(written.char_list()))) == person(written)
 }
 
+fn read_bytes(header: [u8]) -> Mail { Mail.read(mbox.Message { bytes: concat([header, "\n\n"]) }) }
+
+test "two addresses in Latin-1 are two people, though no charset is named" {
+  expect read_bytes(concat(["To: m", [u8(0xfc)], "ller@x, m", [u8(0xf6)], "ller@x"])).recipients
+    == hashes(["müller@x", "möller@x"])
+}
+
 test "the hash that saved registers depend on hasn't changed" {
   expect person("a") == 0xd24e_c4f1_a98c_6e5b  // XXH64's published value for "a"
 }
