@@ -105,6 +105,28 @@ test "two addresses in Latin-1 are two people, though no charset is named" {
     == hashes(["müller@x", "möller@x"])
 }
 
+// Has the letter in a sender, a recipient, a list and an ID. The sender has UTF-8 beside it.
+fn header_with(letter: [u8]) -> List<u8> {
+  concat([
+    concat(["From: å", letter, "@x\nTo: b", letter, "@x, list", letter, "@x\n"]),
+    concat(["List-Post: <mailto:list", letter, "@x>\nMessage-ID: <1@", letter, ">\n"]),
+  ])
+}
+
+test "no byte is lost from an address or an ID: one that isn't UTF-8 is Windows-1252" {
+  label = each("X-None: a", "Content-Type: text/plain; charset=utf-8")
+  filler = each("", "X-Filler: {"x".repeat(header.max_piece_bytes)}\n")
+  var threads = Set<Label?>()
+  for byte in 0x80..=0xff {
+    letter = mime.decode_header_text([u8(byte)])
+    found = read_bytes(concat([filler, header_with([u8(byte)]), label]))
+    expect found == read_bytes(concat([header_with(letter), label]))
+    threads.add(found.thread)
+  }
+
+  expect threads.size == 128
+}
+
 test "the hash that saved registers depend on hasn't changed" {
   expect person("a") == 0xd24e_c4f1_a98c_6e5b  // XXH64's published value for "a"
 }
