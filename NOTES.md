@@ -35,6 +35,8 @@
   name, as in `+15550100@sms.example`.
 - Case is folded one letter at a time, in any script, so `ß` isn't `ss`, and Turkish `İ` and `ı`
   aren't `i`. Quotes and backslashes are dropped. Dots are kept.
+- A header's bytes are read in the charset that its Content-Type names. If they aren't UTF-8 after
+  that, they're taken for Windows-1252.
 - Mailman's `ann at example.org` is `ann@example.org`. In an address with no `@`, the last ` at `
   stands for it, once the quotes and backslashes are gone.
 - Words with no `@` just before a named address are part of its name, as in `Lee, Ann <ann@x>`. But

@@ -29,15 +29,36 @@ pub fn Header.of(message: [u8], piece_bytes: Size = max_piece_bytes) -> Header {
 }
 
 // Returns the value of the first field with this name, or as much of it as fits in a piece.
-pub fn Header.get(self, name: Str) -> List<u8>? {
-  match self {
-    :short(headers) => headers.get(name)
+pub fn Header.get(self, name: Str) -> Text? {
+  text_of(match self {
+    :short(headers) => try headers.get(name)
     :long(long) => {
       value = try first_value(long.raw, name)
       is_cut = value.size > long.piece_bytes
       long.decoded(if is_cut { value[..long.piece_bytes].trim_partial_char() } else { value })
     }
+  })
+}
+
+// Reads any byte that isn't UTF-8 as Windows-1252. In an address or an ID, extra/mime would make
+// them all U+FFFD, and so make different people one.
+fn text_of(value: [u8]) -> Text {
+  if value.utf8() is some(valid) { return valid }
+
+  var text = "", at: Size = 0
+  while at < value.size {
+    (c, size) = value.decode_char(at) else (from_windows_1252(value[at]), 1)
+    text.push_char(c)
+    at += size
   }
+
+  text
+}
+
+// The five bytes that Windows-1252 leaves out are read as Latin-1, so that they stay apart too.
+fn from_windows_1252(byte: u8) -> Char {
+  decoded = mime.decode_header_text([byte]).char_list()[0]
+  if decoded == '\u{fffd}' { Char(byte) } else { decoded }
 }
 
 // Visits the address of each mailbox in every field with this name.
@@ -54,7 +75,7 @@ pub fn Header.each_address(self, name: Str, visit: fn(Str)) {
 }
 
 fn each_address_in(list: [u8], visit: fn(Str)) {
-  for mailbox in mime.parse_mailboxes_lossy(unmasked(list)) { visit(mailbox.address) }
+  for mailbox in mime.parse_mailboxes_lossy(unmasked(text_of(list))) { visit(mailbox.address) }
 }
 
 // extra/mime only knows an address by its @, and would take `ann at x.org, Bo <bo@x>` for one name

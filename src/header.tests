@@ -50,8 +50,7 @@ test "a long header's values are converted from its charset" {
 }
 
 test "a long value is cut short, between characters" {
-  expect Header.of("Subject: {"é".repeat(100)}\n\n", each(21, 22)).get("subject")
-    == "é".repeat(10).bytes
+  expect Header.of("Subject: {"é".repeat(100)}\n\n", each(21, 22)).get("subject") == "é".repeat(10)
 }
 
 table Entry      | text: Str {

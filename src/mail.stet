@@ -30,7 +30,7 @@ pub fn Mail.read(message: mbox.Message) -> Mail {
     recipients: recipients(headers, list),
     sent_at: date(headers) else message.received_at,
     thread: thread_id(headers).map(id => id_label(id)),
-    subject: mime.decode_header_text(headers.get("subject") else [])
+    subject: mime.decode_header_text(headers.get("subject") else "")
       .trim()
       .first_bytes(max_label_bytes),
   }
@@ -89,7 +89,7 @@ fn senders(headers: Header, list: Person?) -> List<Person> {
 }
 
 fn date(headers: Header) -> Moment? {
-  parsed = try zone.parse_email_date((try headers.get("date")).utf8_lossy())
+  parsed = try zone.parse_email_date(try headers.get("date"))
   if parsed.offset is not none { return parsed.moment() }
 
   written = parsed.local_time()

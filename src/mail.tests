@@ -113,12 +113,15 @@ fn header_with(letter: [u8]) -> List<u8> {
   ])
 }
 
+// Windows-1252 from 0x80 to 0x9f.
+const unlike_latin_1 = "€\u{81}‚ƒ„…†‡ˆ‰Š‹Œ\u{8d}Ž\u{8f}\u{90}‘’“”•–—˜™š›œ\u{9d}žŸ"
+
 test "no byte is lost from an address or an ID: one that isn't UTF-8 is Windows-1252" {
   label = each("X-None: a", "Content-Type: text/plain; charset=utf-8")
   filler = each("", "X-Filler: {"x".repeat(header.max_piece_bytes)}\n")
   var threads = Set<Label?>()
   for byte in 0x80..=0xff {
-    letter = mime.decode_header_text([u8(byte)])
+    letter = "{unlike_latin_1.char_list().get(byte - 0x80) else Char(u8(byte))}"
     found = read_bytes(concat([filler, header_with([u8(byte)]), label]))
     expect found == read_bytes(concat([header_with(letter), label]))
     threads.add(found.thread)
