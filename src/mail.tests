@@ -165,6 +165,10 @@ test sent_at {
   "yesterday"                       => "1970-01-01T00:00:00.000Z"
 }
 
+test "a date whose zone is spelled out keeps its month" {
+  expect sent_at("Mon, 3 Feb 2020 10:00:00 Pacific Standard Time") == "2020-02-03T10:00:00.000Z"
+}
+
 test "a thread is named by its first reference, or else the parent, or else the message" {
   own = "Message-ID: <3@x>"
   parent = "In-Reply-To: Bo's message <2@x>"
