@@ -151,6 +151,20 @@ test "a list isn't a recipient, and doesn't hide an author" {
   expect read_header([post, "From: dev@example.org"]).senders == hashes(["dev@example.org"])
 }
 
+table ListLink  | link: Str          | address: Str {
+  escaped       | "c%2B%2B@x"        | "c++@x"
+  not_ascii     | "%C3%89quipe@x"    | "équipe@x"
+  question_mark | "why%3F@x?body=hi" | "why?@x"
+  never_escaped | "dev%relay@x"      | "dev%relay@x"
+  only_looks_so | "dev%de@x"         | "dev%de@x"
+}
+
+test "a list isn't a recipient when its link has escapes" {
+  list = each(ListLink.all)
+  expect read_header(["List-Post: <mailto:{list.link}>", "To: {list.address}, bo@x"]).recipients
+    == hashes(["bo@x"])
+}
+
 fn sent_at(date: Str) -> Text {
   message = mbox.Message { bytes: concat(["Date: {date}\n\n"]), received_at: Moment.epoch() }
   Mail.read(message).sent_at.map(moment => time.format(moment)) else "none"
