@@ -68,7 +68,11 @@ fn recipients(headers: Header, list: Person?) -> List<Person> {
 // The address of the list that passed the message on (RFC 2369), which isn't a person.
 fn mailing_list(headers: Header) -> Person? {
   for link in mime.parse_message_ids(try headers.get("list-post")) {
-    if link.lower_ascii().strip_prefix("mailto:") is some(rest) { return person(rest.cut('?').0) }
+    lower = link.lower_ascii()
+    written = (lower.strip_prefix("mailto:") else continue).cut('?').0
+
+    // Some lists don't escape their address, so a % may be just a %.
+    return person(written.percent_decode() else written)
   }
 
   none
