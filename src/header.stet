@@ -47,13 +47,15 @@ fn text_of(value: [u8]) -> Text {
 
   var text = "", at: Size = 0
   while at < value.size {
-    (c, size) = value.decode_char(at) else (from_windows_1252(value[at]), 1)
+    (c, size) = value.decode_char(at) else (windows_1252[Int(value[at])], 1)
     text.push_char(c)
     at += size
   }
 
   text
 }
+
+const windows_1252: List<Char> = List.filled_by(256, byte => from_windows_1252(u8(byte)))
 
 // The five bytes that Windows-1252 leaves out are read as Latin-1, so that they stay apart too.
 fn from_windows_1252(byte: u8) -> Char {

@@ -84,6 +84,7 @@ HUGE_HEADERS = [
     (b"", b"Cc:a\n", 3),
     (b"Cc: ", b"a,", 3),
     (b"Cc: ", b"a@b;", 3),
+    (b"Cc: ", b"\x80 at b.c,", 3),
     (b"Cc: ", b"Team:;", 2),
     (b'Cc: "', b"a@b,", 4),
     (b"Cc: ", b"a", 2),
