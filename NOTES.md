@@ -15,10 +15,33 @@
    remembering every message, so a message's thread is the first ID in its References, or else in
    its In-Reply-To, or else its own. A reply to a reply that has no References, or whose mail
    program dropped the first of them, is listed as a separate thread. Months aren't affected.
-5. **Should files that an earlier version saved still merge?** They do. But that version read an
-   address with no `@` differently if it had ` at ` twice, or quoting inside the ` at `, so such a
-   person can count twice when an old file is merged with a new one. Refusing every old file seemed
-   worse. To refuse them, change the number in `saved.signature`.
+5. **Should files that an earlier version saved still merge?** They do, and they keep that version's
+   mistakes. It misread some masked addresses, addresses that weren't UTF-8, dates with a long zone
+   and replies from MH, so such a person can count twice, or in a wrong row too, when an old file is
+   merged with a new one. Refusing every old file seemed worse. To refuse them, change the number in
+   `saved.signature`.
+6. **Is the author in Cc when a list has put itself in both From and Reply-To?** Mailman can be set
+   up that way. We don't look there, since on an anonymous list Cc is someone else. So all such
+   authors count as one sender, the list, with no warning. They still count as participants.
+7. **Should a true Content-Length be believed?** Mutt and Dovecot rely on it, and don't quote
+   bodies. We ignore it, since a false one would fill memory. So a patch or a message that's pasted
+   into a body with its `From ` line counts as mail, with its own sender and month.
+8. **Should a mailbox that's cut short be refused?** An mbox file has no mark at its end, so it's
+   counted as far as it goes, as is a pipe whose writer failed. That falls short of rule 7 below. We
+   could refuse one that doesn't end with a line break, but some whole ones don't either.
+9. **How far should a malformed address be mended?** What extra/mime finds is taken as it is. So
+   `'ann@x'`, `Ann Lee ann@x` and `ann@x (Ann :-))` are each someone other than `ann@x`, two
+   addresses with no comma between them are one person, and `<Undisclosed-Recipient:;>` is a person.
+   So is a list that a message's List-Post doesn't name. Guessing more could join different people.
+10. **Is case alone to blame for `yılmaz` and `YILMAZ`, or `straße` and `STRASSE`?** We count each
+    pair as two people, which falls short of rule 1. Joining them would also join `yılmaz` with
+    `yilmaz`, and `straße` with `strasse`, against rule 2.
+11. **Should the estimates be made to agree?** Each is made by itself. So a few large threads in a
+    thousand show one participant fewer than they have senders, and a thread can show more people
+    than `all`. We could raise one number to match the other, which would be tidier but no truer.
+12. **May a merge read the file that it replaces from standard input?** `merge - b --save a < a` is
+    allowed, and is right by itself. But of two such runs at once, one's additions are lost. We
+    could refuse `< a`, but not `cat a |`.
 
 ## Rules that must always hold
 1. Nobody is counted twice because of capitals or a plus-tag, and normalizing an address that's
@@ -33,8 +56,8 @@
 ## Other rules that a user would notice
 - A plus-tag runs from the first `+` to the last `@`. A `+` that begins an address is part of its
   name, as in `+15550100@sms.example`.
-- Case is folded one letter at a time, in any script, so `ß` isn't `ss`, and Turkish `İ` and `ı`
-  aren't `i`. Quotes and backslashes are dropped. Dots are kept.
+- Case is folded one letter at a time, in any script. Quotes and backslashes are dropped. Dots are
+  kept.
 - A header's bytes are read in the charset that its Content-Type names. If they aren't UTF-8 after
   that, they're taken for Windows-1252.
 - Mailman's `ann at example.org` is `ann@example.org`. In an address with no `@`, the last ` at `
@@ -45,21 +68,21 @@
   sender is the first other address in X-Original-From or Reply-To, if there is one.
 - Months are in UTC, by the Date field. A date with no known zone is taken as UTC. If Date can't be
   read, the separator line's date is used, and failing that the month is `undated`.
-- A message with no ID of any kind counts in its month, and in no thread. Standard error says how
-  many messages had no sender, date or ID, and the exit code is still 0.
+- A message with no ID in angle brackets counts in its month, and in no thread. Standard error says
+  how many messages had no sender, date or ID, and the exit code is still 0.
 - An author's address isn't taken for an ID in `Message from Bo <bo@x> of DATE <ID>`,
   `Bo <bo@x>'s message` or `"Bo <bo@x>" <ID>`. Anything else in angle brackets is.
 - The record that Dovecot and Alpine keep at the top of a folder isn't counted. It has an X-IMAP
   field, and FOLDER INTERNAL DATA in its subject.
-- Content-Length is ignored, since a false one would fill memory. So in a mailbox whose bodies
-  aren't quoted, a body line that looks just like a separator begins a new message.
+- In a mailbox whose bodies aren't quoted, a body line that looks just like a separator begins a new
+  message.
 - Subjects are cut to 200 bytes. So are thread IDs, which then end in `#` and a hash.
 - Only the first 64 KB of a Date, Subject, List-Post or ID field is read, so an ID that ends after
   that isn't found.
 - A list of addresses is read in full, 64 KB at a time. One entry that's longer than that is
   skipped, or is taken for several if it has commas or semicolons inside it.
 - If any input can't be read, no counts are printed and nothing is saved.
-- `--save` replaces only an empty file or saved registers, and never one of the run's inputs. It
-  can't tell which file standard input comes from.
+- `--save` replaces only an empty file or saved registers, and never a file that's named as an
+  input.
 - A saved file holds thread IDs and subjects as they were written. Senders and recipients are only
   in its registers.

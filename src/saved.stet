@@ -12,7 +12,7 @@ import ./mail { Label }
 
 // Change the number along with the hash, the normalizing or the choice of slots, since registers
 // that were filled in different ways would count everyone twice when they're merged. NOTES.md has
-// the one small change that kept it.
+// the small changes that kept it.
 pub const signature = "mailbox census registers 1\n"
 
 type Entry = month(month: YearMonth?, tally: MonthTally) | thread(id: Label, thread: Thread)
