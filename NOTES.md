@@ -36,9 +36,9 @@
 10. **Is case alone to blame for `yılmaz` and `YILMAZ`, or `straße` and `STRASSE`?** We count each
     pair as two people, which falls short of rule 1. Joining them would also join `yılmaz` with
     `yilmaz`, and `straße` with `strasse`, against rule 2.
-11. **Should the estimates be made to agree?** Each is made by itself. So a few large threads in a
-    thousand show one participant fewer than they have senders, and a thread can show more people
-    than `all`. We could raise one number to match the other, which would be tidier but no truer.
+11. **Should the estimates be made to agree?** Each is made by itself. So now and then a thread
+    shows one participant fewer than it has senders, and a thread can show more people than `all`.
+    We could raise one number to match the other, which would be tidier but no truer.
 12. **May a merge read the file that it replaces from standard input?** `merge - b --save a < a` is
     allowed, and is right by itself. But of two such runs at once, one's additions are lost. We
     could refuse `< a`, but not `cat a |`.
