@@ -98,6 +98,89 @@ test "says how many messages couldn't be counted in full" with scenarios {
   })
 }
 
+// A message of the thread "Plan", with these other fields.
+fn in_plan(fields: [Str]) -> Text {
+  """
+    From dev-bounces@lists.example Mon Jan 15 10:00:00 2024
+    {fields.join("\n")}
+    Date: 15 Jan 2024 10:00:00 +0000
+    Subject: Plan
+    References: <plan@x.org>
+
+    Hello
+
+
+    """
+}
+
+const on_list = "To: dev@lists.example\nList-Post: <mailto:dev@lists.example>"
+
+// The same, from a list whose replies go to the list.
+fn via_list(fields: [Str]) -> Text {
+  in_plan([fields.join("\n"), on_list, "Reply-To: dev@lists.example"])
+}
+
+// What's printed for messages of that thread, if they have fewer than ten people.
+fn plan_report(senders: Int, participants: Int) -> Text {
+  cells = [senders, participants].map(n => "{n}              {n}-{n + 1}").join("             ")
+  """
+    month       senders        95% range  participants        95% range
+    2024-01           {cells}
+    all               {cells}
+
+    thread      senders        95% range  participants        95% range  subject                                   id
+    2024-01-15        {cells}  Plan                                      <plan@x.org>
+
+    """
+}
+
+fn expect_scan(messages: [Text], stdout: Str, summary: Str) {
+  with_tool(() => {
+    write_file("dev.mbox", messages.join(""))
+    expect run_command("scan dev.mbox") == CommandResult { stdout, stderr: "census: {summary}\n" }
+  })
+}
+
+test "authors whom a list moved to Cc are its senders" with scenarios {
+  messages = [
+    via_list(["From: Ann via Dev <dev@lists.example>", "Cc: Ann <ann@x.org>"]),
+    via_list(["From: Bo via Dev <dev@lists.example>", "Cc: Bo <bo@x.org>"]),
+    via_list(["From: Cy via Dev <dev@lists.example>", "Cc: Cy <cy@x.org>"]),
+  ]
+  expect_scan(messages, plan_report(3, 3), "read 3 messages")
+}
+
+test "an author is found anywhere in Cc, however the name is written" with scenarios {
+  joerg = "From: =?utf-8?q?J=C3=B6rg_via_Dev?= <dev@lists.example>"
+  messages = [
+    via_list([
+      `From: "Lee, Ann via Dev" <dev@lists.example>`,
+      `Cc: Bo <bo@x.org>, "Lee, Ann" <Ann+dev@X.org>, Cy <cy@x.org>`,
+    ]),
+    via_list([joerg, "Cc: =?iso-8859-1?q?J=F6rg?= <joerg@x.org>, Bo <bo@x.org>"]),
+    via_list([joerg, "Cc: Cy <cy@x.org>", "Cc: Jörg <joerg@x.org>"]),
+    via_list(["From: Ann Lee <ann@x.org>"]),
+  ]
+  expect_scan(messages, plan_report(2, 4), "read 4 messages")
+}
+
+test "Reply-To comes before Cc, and a name runs to its last via" with scenarios {
+  messages = [
+    in_plan([
+      "From: Ann via Dev <dev@lists.example>",
+      "Reply-To: Ann <ann@x.org>",
+      "Cc: Ann <ann@work.example>",
+      on_list,
+    ]),
+    via_list(["From: Ann <ann@x.org>"]),
+    via_list([
+      "From: Bo via Phone via Dev <dev@lists.example>",
+      "Cc: Bo <ann@x.org>, Bo via Phone <bo@x.org>",
+    ]),
+  ]
+  expect_scan(messages, plan_report(2, 3), "read 3 messages")
+}
+
 test "prints no counts unless every mailbox can be read" with scenarios {
   with_tool(() => {
     write_file("notes", "Dear diary\n")
