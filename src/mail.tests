@@ -1,4 +1,5 @@
 import time
+import ./posts { Post }
 
 fn read_header(lines: [Str]) -> Mail {
   Mail.read(mbox.Message {
@@ -149,6 +150,28 @@ test "a list isn't a recipient, and doesn't hide an author" {
     == hashes(["ann@example.org"])
   expect read_header([post, "From: bo@example.org", sender]).senders == hashes(["bo@example.org"])
   expect read_header([post, "From: dev@example.org"]).senders == hashes(["dev@example.org"])
+}
+
+fn senders_of(post: Post) -> List<Person> { read_bytes(post.header()).senders }
+
+test "a post's senders are those of a plain model" (drawn: List<Post>) {
+  for post in drawn { expect senders_of(post) == hashes(post.senders()) }
+}
+
+// Few of the posts above get as far as Cc, but all of these do.
+test "Cc gives a list's post just the sender whom From names" (
+  from: posts.Entry,
+  cc: posts.Entries,
+) {
+  name = each(posts.Name.all)
+  post = Post { from: posts.Entry { ..from, name, address: :list }, reply_to: :list, cc }
+  expect senders_of(post) == hashes(post.senders())
+}
+
+test "others in Cc never change a sender" (post: Post, cc: List<posts.Address>) {
+  name = each("", "Dev", "Zoe")
+  strangers = cc.map(address => "Cc: {name} <{address.written}>\n").join("")
+  expect read_bytes(concat([strangers, post.header(), strangers])).senders == senders_of(post)
 }
 
 table ListLink  | link: Str          | address: Str {

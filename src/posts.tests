@@ -1,0 +1,101 @@
+// Generated posts to a mailing list, and who sent each one, worked out without reading a header.
+import codec
+
+pub table Name | text: Str {
+  nameless     | ""
+  ann          | "Ann"
+  lower_case   | "ann"
+  longer       | "Ann Lee"
+  with_comma   | "Lee, Jörg"
+  with_quotes  | `Ann "Lee"`
+  capital_via  | "Ann Via Lee"
+  with_via     | "Ann via Phone"
+}
+
+pub table Address | written: Str     | normal: Str? {
+  list            | "dev@x.org"      | "dev@x.org"
+  respelled_list  | "Dev+a at X.org" | "dev@x.org"
+  ann             | "ann@x.org"      | "ann@x.org"
+  bo              | "Bo+dev@x.org"   | "bo@x.org"
+  empty           | ""               | none
+}
+
+pub type Spelling = quoted | encoded | folded
+
+pub data Entry { name: Name, address: Address, spelling: Spelling }
+
+pub type Entries = List<Entry> where it.size <= 6
+
+pub data Post {
+  has_list_post: Bool = true,
+  from: Entry,
+  is_via_list: Bool = true,  // whether " via Dev" follows the name in From
+  co_author: Entry? = none,  // in a second From field
+  original_from: Address? = none,
+  reply_to: Address? = none,
+  cc: Entries = [],
+}
+
+fn Entry.text(self, suffix: Str = "") -> Text {
+  name = "{@name.text}{suffix}"
+  quoted = "\"{name.replace(`"`, `\"`)}\""
+  spelled = match @spelling {
+    :quoted => quoted
+    :encoded => "=?utf-8?B?{codec.base64(name)}?="
+    :folded => quoted.replace(" ", "\n\t")
+  }
+
+  "{spelled} <{@address.written}>"
+}
+
+pub fn Post.header(self) -> Text {
+  var header = "From: {@from.text(if @is_via_list { " via Dev" } else { "" })}\n"
+  if @co_author is some(entry) { header.add("From: {entry.text()}\n") }
+  if @has_list_post { header.add("List-Post: <mailto:dev@x.org>\n") }
+  if @original_from is some(address) { header.add("X-Original-From: <{address.written}>\n") }
+  if @reply_to is some(address) { header.add("Reply-To: <{address.written}>\n") }
+  for pair in @cc.chunks(2) {
+    header.add("Cc: {pair.map(entry => entry.text()).join(", ")}\n")
+  }
+
+  header
+}
+
+fn Address.is_list(self) -> Bool { @normal == "dev@x.org" }
+
+fn Address.is_person(self) -> Bool { @normal is not none and not @is_list() }
+
+fn Name.words(self) -> List<Text> { @text.words().map(word => word.trim_chars(`"`)) }
+
+// Each address in From, with the words of its name.
+fn Post.from_entries(self) -> List<(Address, List<Text>)> {
+  var entries: List<(Address, List<Text>)> = [(@from.address, @from.name.words())]
+  if @is_via_list { entries[0].1.append(["via", "Dev"]) }
+  if @co_author is some(entry) { entries.push((entry.address, entry.name.words())) }
+  entries
+}
+
+// The author whom the list took out of From, if the header says who that is.
+fn Post.moved_author(self) -> Address? {
+  list_names = @from_entries().filter(entry => entry.0.is_list()).map(entry => entry.1)
+  if not @has_list_post or list_names.is_empty() { return none }
+
+  for field in [@original_from, @reply_to] {
+    if field is some(address) and address.is_person() { return address }
+  }
+
+  for words in list_names {
+    if words.find_last_where(word => word == "via") is some(at) and at > 0 {
+      named = @cc.filter(entry => entry.address.is_person() and entry.name.words() == words[..at])
+      return named.first()?.address
+    }
+  }
+
+  none
+}
+
+// Returns their addresses in normal form.
+pub fn Post.senders(self) -> List<Str> {
+  if @moved_author()?.normal is some(author) { return [author] }
+  @from_entries().filter_map(entry => entry.0.normal)
+}
