@@ -20,9 +20,8 @@
    and replies from MH, so such a person can count twice, or in a wrong row too, when an old file is
    merged with a new one. Refusing every old file seemed worse. To refuse them, change the number in
    `saved.signature`.
-6. **Is the author in Cc when a list has put itself in both From and Reply-To?** Mailman can be set
-   up that way. We don't look there, since on an anonymous list Cc is someone else. So all such
-   authors count as one sender, the list, with no warning. They still count as participants.
+6. **Is a comment a name?** In `dev@x (Ann via Dev)` or `ann@x (Ann)`, we take the address to have
+   no name, so such an author isn't found in Cc.
 7. **Should a true Content-Length be believed?** Mutt and Dovecot rely on it, and don't quote
    bodies. We ignore it, since a false one would fill memory. So a patch or a message that's pasted
    into a body with its `From ` line counts as mail, with its own sender and month.
@@ -52,6 +51,7 @@
 5. The true count is inside the printed range about 19 times in 20.
 6. Memory holds the registers and one message, however large the archive is.
 7. My archive is never overwritten, and an unreadable or damaged file never passes for a whole one.
+8. Being in Cc makes someone a sender only when the list's From gives their name.
 
 ## Other rules that a user would notice
 - A plus-tag runs from the first `+` to the last `@`. A `+` that begins an address is part of its
@@ -66,6 +66,11 @@
   words that end in ` at ` and a domain with a dot are an address, even there.
 - The address in a message's List-Post isn't one of its recipients. If that address is in From, the
   sender is the first other address in X-Original-From or Reply-To, if there is one.
+- If there's none, and the list's name in From has ` via ` in it, the author's name is what comes
+  before the last ` via `. The sender is then the first address in Cc, other than the list's, that
+  has exactly that name. If none has, or the name is blank, the sender is still taken from From.
+- Names are compared with their encoded words decoded and all their double quotes dropped. A tab,
+  which folding a line can leave, counts as a space. Capitals and single quotes matter.
 - Months are in UTC, by the Date field. A date with no known zone is taken as UTC. If Date can't be
   read, the separator line's date is used, and failing that the month is `undated`.
 - A message with no ID in angle brackets counts in its month, and in no thread. Standard error says

@@ -1,6 +1,6 @@
 // Finds the fields of a message's header. What extra/mime makes of a header can take a hundred
 // times its size, so a long one is never given to it whole.
-import extra/mime { Headers }
+import extra/mime { Headers, Mailbox }
 
 // Far more than any ordinary header has.
 pub const max_piece_bytes = 64 << 10
@@ -63,21 +63,21 @@ fn from_windows_1252(byte: u8) -> Char {
   if decoded == '\u{fffd}' { Char(byte) } else { decoded }
 }
 
-// Visits the address of each mailbox in every field with this name.
-pub fn Header.each_address(self, name: Str, visit: fn(Str)) {
+// Visits each mailbox in every field with this name.
+pub fn Header.each_mailbox(self, name: Str, visit: fn(Mailbox)) {
   match self {
-    :short(headers) => for value in headers.get_all(name) { each_address_in(value, visit) }
+    :short(headers) => for value in headers.get_all(name) { each_mailbox_in(value, visit) }
     :long(long) => {
       var at: Size = 0
       while next_value(long.raw, name, edit at) is some(value) {
-        each_piece(value, long.piece_bytes, piece => each_address_in(long.decoded(piece), visit))
+        each_piece(value, long.piece_bytes, piece => each_mailbox_in(long.decoded(piece), visit))
       }
     }
   }
 }
 
-fn each_address_in(list: [u8], visit: fn(Str)) {
-  for mailbox in mime.parse_mailboxes_lossy(unmasked(text_of(list))) { visit(mailbox.address) }
+fn each_mailbox_in(list: [u8], visit: fn(Mailbox)) {
+  for mailbox in mime.parse_mailboxes_lossy(unmasked(text_of(list))) { visit(mailbox) }
 }
 
 // extra/mime only knows an address by its @, and would take `ann at x.org, Bo <bo@x>` for one name

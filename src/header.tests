@@ -1,6 +1,6 @@
 fn addresses(header: Header, name: Str) -> List<Text> {
   var found = List<Text>()
-  header.each_address(name, address => found.push(address))
+  header.each_mailbox(name, mailbox => found.push(mailbox.address))
   found
 }
 

@@ -53,7 +53,9 @@ pub proof fn one_address_has_one_hash(a: Str, b: Str) {
 fn people(headers: Header, fields: [Str]) -> List<Person> {
   var named = List<Person>()
   for field in fields {
-    headers.each_address(field, written => if person(written) is some(found) { named.push(found) })
+    headers.each_mailbox(field, mailbox => {
+      if person(mailbox.address) is some(found) { named.push(found) }
+    })
   }
 
   named
@@ -89,8 +91,44 @@ fn senders(headers: Header, list: Person?) -> List<Person> {
     }
   }
 
+  if author_in_cc(headers, list) is some(author) { return [author] }
+
   from
 }
+
+// What a list puts between the author's name and its own, as in `Ann via Dev`.
+const via = " via "
+
+// Others are in Cc too, in any order, so only the name tells which of them is the author.
+fn author_in_cc(headers: Header, list: Person?) -> Person? {
+  name = try name_before_via(headers, list)
+  if name.is_blank() { return none }  // It would match an address that has no name.
+
+  var author: Person? = none
+  headers.each_mailbox("cc", mailbox => {
+    if author is none and plain_name(mailbox) == name and person(mailbox.address) != list {
+      author = person(mailbox.address)
+    }
+  })
+
+  author
+}
+
+fn name_before_via(headers: Header, list: Person?) -> Text? {
+  var name: Text? = none
+  headers.each_mailbox("from", mailbox => {
+    if name is none
+        and person(mailbox.address) == list
+        and plain_name(mailbox).cut_last_text(via) is (before, some(_)) {
+      name = before
+    }
+  })
+
+  name
+}
+
+// extra/mime leaves the quotes that were escaped or encoded, and the tab of a folded line.
+fn plain_name(mailbox: mime.Mailbox) -> Text { mailbox.name.replace("\"", "").replace("\t", " ") }
 
 fn date(headers: Header) -> Moment? {
   value = try headers.get("date")

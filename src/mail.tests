@@ -174,6 +174,27 @@ test "others in Cc never change a sender" (post: Post, cc: List<posts.Address>) 
   expect read_bytes(concat([strangers, post.header(), strangers])).senders == senders_of(post)
 }
 
+test "a name in a comment, or one that's only alike, isn't the author's" {
+  (from, cc) = each(
+    ("dev@x (Ann via Dev)", "Ann <ann@x>"),
+    ("Ann via Dev <dev@x>", "ann@x (Ann)"),
+    ("'Ann' via Dev <dev@x>", "Ann <ann@x>"),
+    ("Ann Lee via Dev <dev@x>", "Ann  Lee <ann@x>"),
+    ("=?utf-8?q?_via_Dev?= <dev@x>", "ann@x"),
+  )
+  expect read_header(["List-Post: <mailto:dev@x>", "From: {from}", "Cc: {cc}"]).senders
+    == hashes(["dev@x"])
+}
+
+test "an author is found at the end of a Cc field that's read in pieces" {
+  others = "Bo <bo@x>, ".repeat(header.max_piece_bytes / 10)
+  expect read_header([
+    "List-Post: <mailto:dev@x>",
+    `From: "Lee, Ann via Dev" <dev@x>`,
+    "Cc: {others}Lee, Ann <ann@x>",
+  ]).senders == hashes(["ann@x"])
+}
+
 table ListLink  | link: Str          | address: Str {
   escaped       | "c%2B%2B@x"        | "c++@x"
   not_ascii     | "%C3%89quipe@x"    | "équipe@x"
