@@ -181,6 +181,24 @@ test "Reply-To comes before Cc, and a name runs to its last via" with scenarios 
   expect_scan(messages, plan_report(2, 3), "read 3 messages")
 }
 
+test "says how many of a list's posts have an author who isn't named in Cc" with scenarios {
+  messages = [
+    via_list(["From: Dev <dev@lists.example>", "Cc: Bo <bo@x.org>"]),
+    via_list(["From: Ann via Dev <dev@lists.example>", "Cc: Cy <cy@x.org>"]),
+    via_list(["From: Ann via Dev <dev@lists.example>", "Cc: Ann <dev@lists.example>"]),
+  ]
+  expect_scan(messages, plan_report(1, 3), "read 3 messages, 3 with a hidden author")
+}
+
+test "says how many authors are hidden in a downloaded archive" with scenarios {
+  messages = [
+    in_plan(["From: dev at lists.example (Ann via Dev)"]),
+    in_plan(["From: dev at lists.example (=?utf-8?q?J=C3=B6rg_via_Dev?=)"]),
+    in_plan(["From: Maria Via Lee <maria@x.org>"]),
+  ]
+  expect_scan(messages, plan_report(2, 2), "read 3 messages, 2 with a hidden author")
+}
+
 test "prints no counts unless every mailbox can be read" with scenarios {
   with_tool(() => {
     write_file("notes", "Dear diary\n")
