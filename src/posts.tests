@@ -99,3 +99,10 @@ pub fn Post.senders(self) -> List<Str> {
   if @moved_author()?.normal is some(author) { return [author] }
   @from_entries().filter_map(entry => entry.0.normal)
 }
+
+pub fn Post.has_hidden_author(self) -> Bool {
+  @moved_author() is none
+    and not @senders().is_empty()
+    and @from_entries()
+      .any(((address, words)) => { (@has_list_post and address.is_list()) or words.has("via") })
+}

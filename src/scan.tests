@@ -1,3 +1,4 @@
+import ./posts { Post }
 import ./samples { Samples, census_of, mailbox_of }
 
 fn scan_in_chunks(mailbox: Str, chunk_size: Int) -> (Census, Summary) {
@@ -38,4 +39,43 @@ test "mail that has just a part of that record is counted" {
   part = each("X-IMAP: 1705312800 0000000001", "Subject: Re: FOLDER INTERNAL DATA")
   (_, summary) = scan_in_chunks("From -\nFrom: ann@example.org\n{part}\n\n", 4096)
   expect summary.messages == 1
+}
+
+fn scan_header(fields: Str) -> (Census, Text) {
+  (counted, summary) =
+    scan_in_chunks("From - Mon Jan 15 10:00:00 2024\n{fields}Message-ID: <1@x>\n\n", 4096)
+  (counted, summary.text())
+}
+
+test "an author is called hidden just when a plain model says so" (drawn: List<Post>) {
+  for post in drawn {
+    expect scan_header(post.header()).1.ends_with(", 1 with a hidden author")
+      == post.has_hidden_author()
+  }
+}
+
+// What lists and their archives make of `From: Ann <ann@x.org>`.
+table Rewriting | text: Str {
+  untouched     | "Ann <ann@x.org>"
+  via           | "Ann via Dev <dev@x.org>"
+  single_quotes | `"'Ann' via Dev" <dev@x.org>`
+  folded        | "Ann\n\tvia Dev <dev@x.org>"
+  other_address | "Ann via Dev <relay@x.org>"
+  archived      | "dev at x.org (Ann via Dev)"
+  encoded       | "dev at x.org (=?utf-8?B?QW5uIHZpYSBEZXY=?=)"
+}
+
+test "Ann's post counts her as its sender, or else says that its author is hidden" {
+  (counted, summary) = scan_header(
+    [
+      each("", "X-Filler: {"x".repeat(header.max_piece_bytes)}\n"),
+      "From: {each(Rewriting.all).text}\n",
+      each("", "List-Post: <mailto:dev@x.org>\n"),
+      each("", "Reply-To: dev@x.org\n", "Reply-To: ann@x.org\n", "X-Original-From: ann@x.org\n"),
+      each("", "Cc: Bo <bo@x.org>\n", "Cc: bo@x.org, Ann <ann@x.org>\n"),
+    ].join("")
+  )
+
+  is_ann = counted.all_months().senders == scan_header("From: ann@x.org\n").0.all_months().senders
+  expect summary == if is_ann { "read 1 message" } else { "read 1 message, 1 with a hidden author" }
 }
