@@ -21,7 +21,7 @@
    merged with a new one. Refusing every old file seemed worse. To refuse them, change the number in
    `saved.signature`.
 6. **Is a comment a name?** In `dev@x (Ann via Dev)` or `ann@x (Ann)`, we take the address to have
-   no name, so such an author isn't found in Cc.
+   no name, so such an author isn't found in Cc, and is reported as hidden.
 7. **Should a true Content-Length be believed?** Mutt and Dovecot rely on it, and don't quote
    bodies. We ignore it, since a false one would fill memory. So a patch or a message that's pasted
    into a body with its `From ` line counts as mail, with its own sender and month.
@@ -52,6 +52,7 @@
 6. Memory holds the registers and one message, however large the archive is.
 7. My archive is never overwritten, and an unreadable or damaged file never passes for a whole one.
 8. Being in Cc makes someone a sender only when the list's From gives their name.
+9. A message whose author is known to be hidden is never counted without a warning.
 
 ## Other rules that a user would notice
 - A plus-tag runs from the first `+` to the last `@`. A `+` that begins an address is part of its
@@ -71,6 +72,10 @@
   has exactly that name. If none has, or the name is blank, the sender is still taken from From.
 - Names are compared with their encoded words decoded and all their double quotes dropped. A tab,
   which folding a line can leave, counts as a space. Capitals and single quotes matter.
+- A message has a hidden author when its sender is still taken from From, although From holds its
+  List-Post address or, once decoded, has ` via ` anywhere in it. Here too a tab counts as a space,
+  and `via` is in lower case. If From has no address, the message is only reported as having no
+  sender.
 - Months are in UTC, by the Date field. A date with no known zone is taken as UTC. If Date can't be
   read, the separator line's date is used, and failing that the month is `undated`.
 - A message with no ID in angle brackets counts in its month, and in no thread. Standard error says

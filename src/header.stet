@@ -40,6 +40,25 @@ pub fn Header.get(self, name: Str) -> Text? {
   })
 }
 
+// Tests the text of every field with this name, with its encoded words decoded. A long one is
+// tested in pieces that overlap, so anything up to half a piece long is whole in one of them.
+pub fn Header.any_text(self, name: Str, is_wanted: fn(Str) -> Bool) -> Bool {
+  match self {
+    :short(headers) => headers.get_all(name).any(value => is_wanted(mime.decode_header_text(value)))
+    :long(long) => {
+      var at: Size = 0
+      while next_value(long.raw, name, edit at) is some(value) {
+        for start in 0..value.size by long.piece_bytes.ceil_div(2) {
+          piece = long.decoded(value[start..].first_items(long.piece_bytes))
+          if is_wanted(mime.decode_header_text(piece)) { return true }
+        }
+      }
+
+      false
+    }
+  }
+}
+
 // Reads any byte that isn't UTF-8 as Windows-1252. In an address or an ID, extra/mime would make
 // them all U+FFFD, and so make different people one.
 fn text_of(value: [u8]) -> Text {

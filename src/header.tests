@@ -53,6 +53,16 @@ test "a long value is cut short, between characters" {
   expect Header.of("Subject: {"é".repeat(100)}\n\n", each(21, 22)).get("subject") == "é".repeat(10)
 }
 
+test "words are found wherever they are in a long field, and only in that field" {
+  words = each(" via ", "\r\n via ", "=?utf-8?q?_via_?=")
+  field = each("From", "To")
+  for at in 1..100 {
+    message = "From: ann@x\n{field}: {"a".repeat(at)}{words}{"b".repeat(100 - at)}\n\n"
+    expect Header.of(message, 40).any_text("from", text => text.contains(" via "))
+      == (field == "From")
+  }
+}
+
 table Entry      | text: Str {
   bare           | "ann@x"
   named          | "Bo <bo@x>"
@@ -90,4 +100,5 @@ test "any bytes can be read as a long header" (value: [u8], rest: [u8]) {
   header = Header.of(concat(["To: ", value, "\nContent-Type:", rest]), each(1, 4, 16))
   expect header.get("to") is not none
   _ = addresses(header, "to")
+  _ = header.any_text("to", text => text.contains(" via "))
 }

@@ -16,6 +16,7 @@ pub type Label = Text where it.size <= max_label_bytes
 
 pub data Mail {
   senders: List<Person>,
+  has_hidden_author: Bool = false,  // The sender is only a stand-in, such as a list.
   recipients: List<Person>,
   sent_at: Moment?,
   thread: Label?,  // the ID of the message that began the thread
@@ -25,8 +26,10 @@ pub data Mail {
 pub fn Mail.read(message: mbox.Message) -> Mail {
   headers = Header.of(message.bytes)
   list = mailing_list(headers)
+  (senders, has_hidden_author) = find_senders(headers, list)
   Mail {
-    senders: senders(headers, list),
+    senders,
+    has_hidden_author,
     recipients: recipients(headers, list),
     sent_at: date(headers) else message.received_at,
     thread: thread_id(headers).map(id => id_label(id)),
@@ -80,20 +83,28 @@ fn mailing_list(headers: Header) -> Person? {
   none
 }
 
-// To pass DMARC, a list may put itself in From, and move the author to one of the other fields.
-fn senders(headers: Header, list: Person?) -> List<Person> {
+// Returns the senders, and whether they stand in for an author who wasn't found.
+fn find_senders(headers: Header, list: Person?) -> (List<Person>, Bool) {
   from = people(headers, ["from"])
-  if not from.any(sender => sender == list) { return from }
+  is_from_list = from.any(sender => sender == list)
+  if is_from_list and moved_author(headers, list) is some(author) { return ([author], false) }
 
+  // An archive may have dropped List-Post, and put the name in a comment.
+  is_hidden = is_from_list
+    or (not from.is_empty() and headers.any_text("from", text => untabbed(text).contains(via)))
+
+  (from, is_hidden)
+}
+
+// To pass DMARC, a list may put itself in From, and move the author to one of the other fields.
+fn moved_author(headers: Header, list: Person?) -> Person? {
   for field in ["x-original-from", "reply-to"] {
     if people(headers, [field]).first_where(author => author != list) is some(author) {
-      return [author]
+      return author
     }
   }
 
-  if author_in_cc(headers, list) is some(author) { return [author] }
-
-  from
+  author_in_cc(headers, list)
 }
 
 // What a list puts between the author's name and its own, as in `Ann via Dev`.
@@ -127,8 +138,11 @@ fn name_before_via(headers: Header, list: Person?) -> Text? {
   name
 }
 
-// extra/mime leaves the quotes that were escaped or encoded, and the tab of a folded line.
-fn plain_name(mailbox: mime.Mailbox) -> Text { mailbox.name.replace("\"", "").replace("\t", " ") }
+// extra/mime leaves the quotes that were escaped or encoded.
+fn plain_name(mailbox: mime.Mailbox) -> Text { untabbed(mailbox.name).replace("\"", "") }
+
+// Folding a line can leave a tab where there was a space.
+fn untabbed(text: Str) -> Text { text.replace("\t", " ") }
 
 fn date(headers: Header) -> Moment? {
   value = try headers.get("date")

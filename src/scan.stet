@@ -6,7 +6,13 @@ import ./header
 import ./mail { Mail }
 
 // How many messages were read, and how many of them couldn't be counted in full.
-pub data Summary { messages: Int = 0, no_sender: Int = 0, no_date: Int = 0, no_thread: Int = 0 }
+pub data Summary {
+  messages: Int = 0,
+  no_sender: Int = 0,
+  no_date: Int = 0,
+  no_thread: Int = 0,
+  hidden_author: Int = 0,
+}
 
 // `next_chunk` returns the mailbox a piece at a time, and then none.
 pub fn count_mailbox<E>(
@@ -29,6 +35,7 @@ pub fn count_mailbox<E>(
     summary.no_sender += Int(found.senders.is_empty())
     summary.no_date += Int(found.sent_at is none)
     summary.no_thread += Int(found.thread is none)
+    summary.hidden_author += Int(found.has_hidden_author)
   }
 }
 
@@ -42,8 +49,13 @@ fn is_folder_record(message: mbox.Message, subject: Str) -> Bool {
 
 pub fn Summary.text(self) -> Text {
   var line = "read {@messages.with_noun("message", "messages")}"
-  for (count, lack) in [(@no_sender, "sender"), (@no_date, "date"), (@no_thread, "message ID")] {
-    if count > 0 { line.add(", {count.with_commas()} with no {lack}") }
+  for (count, lack) in [
+    (@no_sender, "no sender"),
+    (@no_date, "no date"),
+    (@no_thread, "no message ID"),
+    (@hidden_author, "a hidden author"),
+  ] {
+    if count > 0 { line.add(", {count.with_commas()} with {lack}") }
   }
 
   line

@@ -79,3 +79,6 @@ test "Ann's post counts her as its sender, or else says that its author is hidde
   is_ann = counted.all_months().senders == scan_header("From: ann@x.org\n").0.all_months().senders
   expect summary == if is_ann { "read 1 message" } else { "read 1 message, 1 with a hidden author" }
 }
+
+expect Summary { messages: 1200, no_thread: 3, hidden_author: 1050 }.text()
+  == "read 1,200 messages, 3 with no message ID, 1,050 with a hidden author"
