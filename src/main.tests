@@ -199,6 +199,25 @@ test "says how many authors are hidden in a downloaded archive" with scenarios {
   expect_scan(messages, plan_report(2, 2), "read 3 messages, 2 with a hidden author")
 }
 
+test "a mailbox that stops in a line is counted and saved, with a warning" with scenarios {
+  cut = in_plan(["From: ann@x.org"])
+    + in_plan(["From: bo@x.org"]).replace("Hello\n\n", "I think that we sh")
+  with_tool(() => {
+    write_file("jan.mbox", cut)
+    write_file("more.mbox", in_plan(["From: cy@x.org", "To: di@x.org"]))
+    expect run_command("scan jan.mbox more.mbox --save all.ull") == CommandResult {
+      stdout: plan_report(3, 4),
+      stderr: "census: jan.mbox: may be cut short\ncensus: read 3 messages\n",
+    }
+
+    expect run_command("merge all.ull") == CommandResult { stdout: plan_report(3, 4) }
+    expect run_command("scan -", input: cut) == CommandResult {
+      stdout: plan_report(2, 2),
+      stderr: "census: -: may be cut short\ncensus: read 2 messages\n",
+    }
+  })
+}
+
 test "prints no counts unless every mailbox can be read" with scenarios {
   with_tool(() => {
     write_file("notes", "Dear diary\n")
