@@ -218,6 +218,39 @@ test "a mailbox that stops in a line is counted and saved, with a warning" with 
   })
 }
 
+// Where a download stopped: at the end of a line, or that many bytes later.
+data Cut { line: u8, bytes_later: u8, has_crlf: Bool }
+
+fn Cut.of_january(self) -> List<u8> {
+  whole = if @has_crlf { january.replace("\n", "\r\n") } else { copy january }
+  lines = whole.split('\n').list()
+  kept = Int(@line) % lines.size
+
+  // A file that stops in its first line isn't known to be a mailbox.
+  if kept == 0 { return [] }
+  concat([lines[..kept].join("\n"), "\n", lines[kept].bytes.first_items(Int(@bytes_later))])
+}
+
+type Cuts = List<Cut> where 1 <= it.size <= 4
+
+test "just the mailboxes that stop in a line get a warning, wherever they're cut" (cuts: Cuts)
+    with scenarios {
+  with_tool(() => {
+    var command = "scan", warnings = ""
+    for index, cut in cuts {
+      mailbox = cut.of_january()
+      write_file("m{index}", mailbox)
+      command.add(" m{index}")
+      if not mailbox.is_empty() and not mailbox.ends_with("\n") {
+        warnings.add("census: m{index}: may be cut short\n")
+      }
+    }
+
+    ran = run_command(command)
+    expect ran.exit_code == 0 and ran.stderr.cut_text("census: read ").0 == warnings
+  })
+}
+
 test "prints no counts unless every mailbox can be read" with scenarios {
   with_tool(() => {
     write_file("notes", "Dear diary\n")
