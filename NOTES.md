@@ -25,20 +25,17 @@
 7. **Should a true Content-Length be believed?** Mutt and Dovecot rely on it, and don't quote
    bodies. We ignore it, since a false one would fill memory. So a patch or a message that's pasted
    into a body with its `From ` line counts as mail, with its own sender and month.
-8. **Should a mailbox that's cut short be refused?** An mbox file has no mark at its end, so it's
-   counted as far as it goes, as is a pipe whose writer failed. That falls short of rule 7 below. We
-   could refuse one that doesn't end with a line break, but some whole ones don't either.
-9. **How far should a malformed address be mended?** What extra/mime finds is taken as it is. So
+8. **How far should a malformed address be mended?** What extra/mime finds is taken as it is. So
    `'ann@x'`, `Ann Lee ann@x` and `ann@x (Ann :-))` are each someone other than `ann@x`, two
    addresses with no comma between them are one person, and `<Undisclosed-Recipient:;>` is a person.
    So is a list that a message's List-Post doesn't name. Guessing more could join different people.
-10. **Is case alone to blame for `yılmaz` and `YILMAZ`, or `straße` and `STRASSE`?** We count each
+9. **Is case alone to blame for `yılmaz` and `YILMAZ`, or `straße` and `STRASSE`?** We count each
     pair as two people, which falls short of rule 1. Joining them would also join `yılmaz` with
     `yilmaz`, and `straße` with `strasse`, against rule 2.
-11. **Should the estimates be made to agree?** Each is made by itself. So now and then a thread
+10. **Should the estimates be made to agree?** Each is made by itself. So now and then a thread
     shows one participant fewer than it has senders, and a thread can show more people than `all`.
     We could raise one number to match the other, which would be tidier but no truer.
-12. **May a merge read the file that it replaces from standard input?** `merge - b --save a < a` is
+11. **May a merge read the file that it replaces from standard input?** `merge - b --save a < a` is
     allowed, and is right by itself. But of two such runs at once, one's additions are lost. We
     could refuse `< a`, but not `cat a |`.
 
@@ -50,7 +47,9 @@
 4. Merging separate runs, in any order, gives what one run over all of the mail gives.
 5. The true count is inside the printed range about 19 times in 20.
 6. Memory holds the registers and one message, however large the archive is.
-7. My archive is never overwritten, and an unreadable or damaged file never passes for a whole one.
+7. My archive is never overwritten, and an unreadable file never passes for a whole one. A saved
+   file that's damaged or cut short is refused. A mailbox that stops in the middle of a line is
+   never counted without a warning, but other damage to a mailbox may go unseen.
 8. Being in Cc makes someone a sender only when the list's From gives their name.
 9. A message whose author is known to be hidden is never counted without a warning.
 
@@ -91,6 +90,7 @@
   that isn't found.
 - A list of addresses is read in full, 64 KB at a time. One entry that's longer than that is
   skipped, or is taken for several if it has commas or semicolons inside it.
+- A file that stops so early that its first line isn't a separator is refused as not an mbox file.
 - If any input can't be read, no counts are printed and nothing is saved.
 - `--save` replaces only an empty file or saved registers, and never a file that's named as an
   input.

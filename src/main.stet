@@ -42,12 +42,16 @@ fn scan_mailboxes(mailboxes: Inputs) -> Census {
   var counted = Census.new(), summary = scan.Summary {}
   for mailbox in mailboxes {
     var input = io.reader_or_stdin(mailbox.path())
-    scan.count_mailbox(edit counted, edit summary, () => input.next()) catch e {
+    ending = scan.count_mailbox(edit counted, edit summary, () => input.next()) catch e {
       match e {
         io.Error(failure) => fail failure
         mbox.FormatError(_) => fail Failure { message: "{mailbox.text()}: not an mbox file" }
         mbox.TooLargeError(_) => panic("messages have no size limit")
       }
+    }
+
+    if ending is :mid_line {
+      io.print_error("census: {system.unquoted_line(mailbox.text())}: may be cut short")
     }
   }
 

@@ -218,6 +218,13 @@ test "a mailbox that stops in a line is counted and saved, with a warning" with 
   })
 }
 
+test "a mailbox's name can't break up its warning" with scenarios {
+  with_tool(() => {
+    write_file("a\nb", "From -\nFrom: ann@")
+    expect run_command("scan 'a\nb'").stderr.lines()[0] == `census: a\x0ab: may be cut short`
+  })
+}
+
 // Where a download stopped: at the end of a line, or that many bytes later.
 data Cut { line: u8, bytes_later: u8, has_crlf: Bool }
 
@@ -256,6 +263,7 @@ test "prints no counts unless every mailbox can be read" with scenarios {
     write_file("notes", "Dear diary\n")
     expect run_command("scan january.mbox missing") == refusal("missing: no such file or folder")
     expect run_command("scan january.mbox notes") == refusal("notes: not an mbox file")
+    expect run_command("scan -", input: "From ann@x Mon Ja") == refusal("-: not an mbox file")
     expect run_command("scan").exit_code == 2
   })
 }

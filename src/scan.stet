@@ -14,19 +14,23 @@ pub data Summary {
   hidden_author: Int = 0,
 }
 
+// An mbox file has no mark at its end, so an unfinished line is the only sign of a cut.
+pub type Ending = between_lines | mid_line
+
 // `next_chunk` returns the mailbox a piece at a time, and then none.
 pub fn count_mailbox<E>(
   edit counted: Census,
   edit summary: Summary,
   next_chunk: fn() -> List<u8>? fails E | mbox.FormatError | mbox.TooLargeError,
-) {
+) -> Ending {
   var reader = mbox.Reader.new()
   reader.max_message_bytes = system.no_limit
 
   // One false Content-Length would make the reader hold the rest of the archive in memory.
   reader.trusts_content_length = false
 
-  while reader.next(next_chunk) is some(message) {
+  var ending = Ending.between_lines
+  while reader.next(() => noting_ending(next_chunk(), edit ending)) is some(message) {
     found = Mail.read(message)
     if is_folder_record(message, found.subject) { continue }
 
@@ -37,6 +41,17 @@ pub fn count_mailbox<E>(
     summary.no_thread += Int(found.thread is none)
     summary.hidden_author += Int(found.has_hidden_author)
   }
+
+  ending
+}
+
+// Passes a chunk on, and notes how the mailbox would end if it were the last.
+fn noting_ending(take chunk: List<u8>?, edit ending: Ending) -> List<u8>? {
+  if chunk?.last() is some(byte) {
+    ending = if byte == '\n' { :between_lines } else { :mid_line }
+  }
+
+  chunk
 }
 
 // extra/mbox only looks for an X-IMAP field, which real mail can have too. That takes many times

@@ -1,26 +1,32 @@
 import ./posts { Post }
 import ./samples { Samples, census_of, mailbox_of }
 
-fn scan_in_chunks(mailbox: Str, chunk_size: Int) -> (Census, Summary) {
+fn scan_in_chunks(mailbox: Str, chunk_size: Int) -> (Census, Summary, Ending) {
   var counted = Census.new(), summary = Summary {}, rest = mailbox.bytes
-  count_mailbox(edit counted, edit summary, () => {
+  ending = count_mailbox(edit counted, edit summary, () => {
     if rest.is_empty() { return none }
     chunk = rest.first_items(chunk_size)
     rest = rest[chunk.size..]
     some(copy chunk)
   })
 
-  (counted, summary)
+  (counted, summary, ending)
 }
 
 test "where the chunks end doesn't matter" (messages: Samples) {
-  (counted, summary) = scan_in_chunks(mailbox_of(messages), each(1, 7, 4096))
+  (counted, summary, ending) = scan_in_chunks(mailbox_of(messages), each(1, 7, 4096))
   expect counted == census_of(messages)
   expect summary.messages == messages.size
+  expect ending == :between_lines
+}
+
+test "the last byte says how a mailbox ends, whichever chunk it's in" (messages: Samples) {
+  mailbox = "{mailbox_of(messages)}From -\n{each("From: ann@", "\nHello\r", "\n ", "\nFrom ")}"
+  expect scan_in_chunks(mailbox, each(1, 7, 4096)).2 == :mid_line
 }
 
 test "a mail program's own record isn't mail" {
-  (counted, summary) = scan_in_chunks(
+  (counted, summary, _) = scan_in_chunks(
     """
       From MAILER_DAEMON  Mon Jan 15 10:00:00 2024
       From: Mail System Internal Data <MAILER-DAEMON@example.org>
@@ -37,12 +43,12 @@ test "a mail program's own record isn't mail" {
 
 test "mail that has just a part of that record is counted" {
   part = each("X-IMAP: 1705312800 0000000001", "Subject: Re: FOLDER INTERNAL DATA")
-  (_, summary) = scan_in_chunks("From -\nFrom: ann@example.org\n{part}\n\n", 4096)
+  (_, summary, _) = scan_in_chunks("From -\nFrom: ann@example.org\n{part}\n\n", 4096)
   expect summary.messages == 1
 }
 
 fn scan_header(fields: Str) -> (Census, Text) {
-  (counted, summary) =
+  (counted, summary, _) =
     scan_in_chunks("From - Mon Jan 15 10:00:00 2024\n{fields}Message-ID: <1@x>\n\n", 4096)
   (counted, summary.text())
 }
