@@ -1,52 +1,21 @@
 # Notes
 
 ## Open questions about the spec
-1. **What is "the larger value" of two UltraLogLog registers?** A register is a byte that holds the
-   highest rank seen, and two flags for the two ranks just below it. Keeping the larger *byte* would
-   lose the other register's flags, and merging two large runs that way counts about 27% too few
-   people. We take a slot's value to be its rank: a merge keeps the larger rank, and the flags of
-   both. The merged byte is never below either byte, but it can be above both.
-2. **Does "the register count" grow with the archive?** We take it to be all the registers in use.
-   Every month and thread has its own, so memory grows with the number of months and threads, and
-   never with the number of messages or people.
-3. **Who is a participant?** The spec names recipient headers, so a participant is anyone who wrote
-   a message or was sent one. Senders are also counted by themselves, for both months and threads.
-4. **May a thread be split to keep memory bounded?** Following chains of replies would mean
-   remembering every message, so a message's thread is the first ID in its References, or else in
-   its In-Reply-To, or else its own. A reply to a reply that has no References, or whose mail
-   program dropped the first of them, is listed as a separate thread. Months aren't affected.
-5. **Should files that an earlier version saved still merge?** They do, and they keep that version's
-   mistakes. It misread some masked addresses, addresses that weren't UTF-8, dates with a long zone
-   and replies from MH, so such a person can count twice, or in a wrong row too, when an old file is
-   merged with a new one. Refusing every old file seemed worse. To refuse them, change the number in
-   `saved.signature`.
-6. **Is a comment a name?** In `dev@x (Ann via Dev)` or `ann@x (Ann)`, we take the address to have
+1. **Is a comment a name?** In `dev@x (Ann via Dev)` or `ann@x (Ann)`, we take the address to have
    no name, so such an author isn't found in Cc, and is reported as hidden.
-7. **Should a true Content-Length be believed?** Mutt and Dovecot rely on it, and don't quote
-   bodies. We ignore it, since a false one would fill memory. So a patch or a message that's pasted
-   into a body with its `From ` line counts as mail, with its own sender and month.
-8. **How far should a malformed address be mended?** What extra/mime finds is taken as it is. So
-   `'ann@x'`, `Ann Lee ann@x` and `ann@x (Ann :-))` are each someone other than `ann@x`, two
-   addresses with no comma between them are one person, and `<Undisclosed-Recipient:;>` is a person.
-   So is a list that a message's List-Post doesn't name. Guessing more could join different people.
-9. **Is case alone to blame for `yılmaz` and `YILMAZ`, or `straße` and `STRASSE`?** We count each
-    pair as two people, which falls short of rule 1. Joining them would also join `yılmaz` with
-    `yilmaz`, and `straße` with `strasse`, against rule 2.
-10. **Should the estimates be made to agree?** Each is made by itself. So now and then a thread
-    shows one participant fewer than it has senders, and a thread can show more people than `all`.
-    We could raise one number to match the other, which would be tidier but no truer.
-11. **May a merge read the file that it replaces from standard input?** `merge - b --save a < a` is
-    allowed, and is right by itself. But of two such runs at once, one's additions are lost. We
-    could refuse `< a`, but not `cat a |`.
 
 ## Rules that must always hold
-1. Nobody is counted twice because of capitals or a plus-tag, and normalizing an address that's
-   already normalized leaves it unchanged.
+1. Nobody is counted twice because of a plus-tag, or because of case, which is folded a letter at a
+   time. Normalizing an address that's already normalized leaves it unchanged.
 2. Addresses that differ in their name or their domain stay different people.
-3. A merge keeps the larger value in each slot, and never lowers a register.
+3. A merge keeps the larger value in each slot, and never lowers a register. A slot's value is its
+   rank: a merge keeps the larger rank, and both registers' flags for the two ranks just below it.
+   So the merged byte is never below either byte, but it can be above both.
 4. Merging separate runs, in any order, gives what one run over all of the mail gives.
 5. The true count is inside the printed range about 19 times in 20.
-6. Memory holds the registers and one message, however large the archive is.
+6. Memory holds the registers and one message, however large the archive is. Every month and thread
+   has its own registers, so memory grows with the number of months and threads, and never with the
+   number of messages or people.
 7. My archive is never overwritten, and an unreadable file never passes for a whole one. A saved
    file that's damaged or cut short is refused. A mailbox that stops in the middle of a line is
    never counted without a warning, but other damage to a mailbox may go unseen.
@@ -54,10 +23,18 @@
 9. A message whose author is known to be hidden is never counted without a warning.
 
 ## Other rules that a user would notice
+- A participant is anyone who wrote a message or was sent one. Senders are also counted by
+  themselves, for both months and threads.
+- Each estimate is made by itself. So now and then a thread shows one participant fewer than it has
+  senders, and a thread can show more people than `all`.
 - A plus-tag runs from the first `+` to the last `@`. A `+` that begins an address is part of its
   name, as in `+15550100@sms.example`.
-- Case is folded one letter at a time, in any script. Quotes and backslashes are dropped. Dots are
-  kept.
+- Case is folded in any script, but a letter at a time, so `yılmaz` and `YILMAZ` are two people, as
+  are `straße` and `STRASSE`. An address's quotes and backslashes are dropped. Dots are kept.
+- A malformed address is taken as extra/mime finds it. So `'ann@x'`, `Ann Lee ann@x` and
+  `ann@x (Ann :-))` are each someone other than `ann@x`, two addresses with no comma between them
+  are one person, and `<Undisclosed-Recipient:;>` is a person. So is a list that a message's
+  List-Post doesn't name.
 - A header's bytes are read in the charset that its Content-Type names. If they aren't UTF-8 after
   that, they're taken for Windows-1252.
 - Mailman's `ann at example.org` is `ann@example.org`. In an address with no `@`, the last ` at `
@@ -77,14 +54,18 @@
   sender.
 - Months are in UTC, by the Date field. A date with no known zone is taken as UTC. If Date can't be
   read, the separator line's date is used, and failing that the month is `undated`.
+- A message's thread is the first ID in its References, or else in its In-Reply-To, or else its own.
+  A reply to a reply that has no References, or whose mail program dropped the first of them, is
+  listed as a separate thread. Months aren't affected.
 - A message with no ID in angle brackets counts in its month, and in no thread. Standard error says
   how many messages had no sender, date or ID, and the exit code is still 0.
 - An author's address isn't taken for an ID in `Message from Bo <bo@x> of DATE <ID>`,
   `Bo <bo@x>'s message` or `"Bo <bo@x>" <ID>`. Anything else in angle brackets is.
 - The record that Dovecot and Alpine keep at the top of a folder isn't counted. It has an X-IMAP
   field, and FOLDER INTERNAL DATA in its subject.
-- In a mailbox whose bodies aren't quoted, a body line that looks just like a separator begins a new
-  message.
+- Content-Length is ignored. So in a mailbox whose bodies aren't quoted, as Mutt's and Dovecot's
+  aren't, a body line that looks just like a separator begins a new message. A patch that's pasted
+  in with its `From ` line counts as mail, with its own sender and month.
 - Subjects are cut to 200 bytes. So are thread IDs, which then end in `#` and a hash.
 - Only the first 64 KB of a Date, Subject, List-Post or ID field is read, so an ID that ends after
   that isn't found.
@@ -96,3 +77,9 @@
   input.
 - A saved file holds thread IDs and subjects as they were written. Senders and recipients are only
   in its registers.
+- `merge - b --save a < a` is allowed, and is right by itself. But of two such runs at once, one's
+  additions are lost.
+- Files that an earlier version saved still merge, and they keep that version's mistakes. Earlier
+  versions counted the list in place of an author in Cc, and misread some masked addresses,
+  addresses that weren't UTF-8, dates with a long zone and replies from MH. So a merge with an old
+  file can count a list as a sender, or a person twice or in a wrong row.
