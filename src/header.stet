@@ -40,17 +40,17 @@ pub fn Header.get(self, name: Str) -> Text? {
   })
 }
 
-// Tests the text of every field with this name, with its encoded words decoded. A long one is
-// tested in pieces that overlap, so anything up to half a piece long is whole in one of them.
-pub fn Header.any_text(self, name: Str, is_wanted: fn(Str) -> Bool) -> Bool {
+// Tests the value of every field with this name. A long one is tested in pieces that overlap, so
+// anything up to half a piece long is whole in one of them.
+pub fn Header.any_value(self, name: Str, is_wanted: fn([u8]) -> Bool) -> Bool {
   match self {
-    :short(headers) => headers.get_all(name).any(value => is_wanted(mime.decode_header_text(value)))
+    :short(headers) => headers.get_all(name).any(value => is_wanted(value))
     :long(long) => {
       var at: Size = 0
       while next_value(long.raw, name, edit at) is some(value) {
         for start in 0..value.size by long.piece_bytes.ceil_div(2) {
           piece = long.decoded(value[start..].first_items(long.piece_bytes))
-          if is_wanted(mime.decode_header_text(piece)) { return true }
+          if is_wanted(piece) { return true }
         }
       }
 

@@ -58,7 +58,8 @@ test "words are found wherever they are in a long field, and only in that field"
   field = each("From", "To")
   for at in 1..100 {
     message = "From: ann@x\n{field}: {"a".repeat(at)}{words}{"b".repeat(100 - at)}\n\n"
-    expect Header.of(message, 40).any_text("from", text => text.contains(" via "))
+    expect Header.of(message, 40)
+        .any_value("from", value => mime.decode_header_text(value).contains(" via "))
       == (field == "From")
   }
 }
@@ -100,5 +101,5 @@ test "any bytes can be read as a long header" (value: [u8], rest: [u8]) {
   header = Header.of(concat(["To: ", value, "\nContent-Type:", rest]), each(1, 4, 16))
   expect header.get("to") is not none
   _ = addresses(header, "to")
-  _ = header.any_text("to", text => text.contains(" via "))
+  _ = header.any_value("to", piece => piece.contains(" via "))
 }

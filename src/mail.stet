@@ -90,9 +90,7 @@ fn find_senders(headers: Header, list: Person?) -> (List<Person>, Bool) {
   if is_from_list and moved_author(headers, list) is some(author) { return ([author], false) }
 
   // An archive may have dropped List-Post, and put the name in a comment.
-  is_hidden = is_from_list
-    or (not from.is_empty() and headers.any_text("from", text => untabbed(text).contains(via)))
-
+  is_hidden = is_from_list or (not from.is_empty() and headers.any_value("from", has_via))
   (from, is_hidden)
 }
 
@@ -109,6 +107,12 @@ fn moved_author(headers: Header, list: Person?) -> Person? {
 
 // What a list puts between the author's name and its own, as in `Ann via Dev`.
 const via = " via "
+
+fn has_via(value: [u8]) -> Bool {
+  // This is asked of nearly every message, and few need decoding to tell.
+  (value.contains("via") or value.contains("=?"))
+    and untabbed(mime.decode_header_text(value)).contains(via)
+}
 
 // Others are in Cc too, in any order, so only the name tells which of them is the author.
 fn author_in_cc(headers: Header, list: Person?) -> Person? {
