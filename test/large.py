@@ -12,16 +12,22 @@ MONTHS = ["Jan", "Feb", "Mar", "Apr", "May", "Jun"]
 
 def run(arguments, pieces=()):
     """Returns the report's rows, each as a list of words, and the peak memory in bytes."""
-    with open("report", "w+") as report:
+    with open("report", "w+") as report, open("log", "w") as log:
         process = subprocess.Popen(
-            [os.environ["PROGRAM"], *arguments], stdin=subprocess.PIPE, stdout=report
+            [os.environ["PROGRAM"], *arguments], stdin=subprocess.PIPE, stdout=report, stderr=log
         )
         process.stdin.writelines(pieces)
         process.stdin.close()
         _, status, usage = os.wait4(process.pid, 0)
-        assert status == 0, f"{arguments} ended with status {status}"
+        assert status == 0, f"{arguments} ended with status {status}: {last_log()}"
         report.seek(0)
         return [line.split() for line in report if line.strip()], usage.ru_maxrss * 1024
+
+
+def last_log():
+    """Returns what the last run printed on standard error."""
+    with open("log") as log:
+        return log.read()
 
 
 def message(sender, recipient, month, thread, body=""):
@@ -126,6 +132,27 @@ def a_huge_list_of_recipients_is_counted():
     assert peak < 4 * 12 * MB, f"a To field of 12 MB took {peak // MB} MB"
 
 
+def scan_huge_post(start, unit, end):
+    """Scans a post by Ann, and then a list's post that has 12 MB of this unit in its header."""
+    before = [message("ann@x", "bo@x", 0, 0), SEPARATOR, b"List-Post: <mailto:dev@x>\n"]
+    block = unit * (MB // len(unit))
+    rows, peak = run(["scan", "-"], [*before, b"References: <0@id>\n", start, *[block] * 12, end])
+    assert peak < 4 * 12 * MB, f"12 MB of {unit} after {start} took {peak // MB} MB"
+    return int(rows[1][1]), last_log()
+
+
+def an_author_is_looked_for_in_a_huge_header():
+    found = (1, "census: read 2 messages\n")
+    hidden = (2, "census: read 2 messages, 1 with a hidden author\n")
+    cc = b"From: Ann via Dev <dev@x>\nCc: "
+    assert scan_huge_post(cc, b'"Lee, Bo" <bo@x>, ', b"Ann <ann@x>\n\n") == found
+    assert scan_huge_post(cc, b"Ann <dev@x>, ", b"Bo <bo@x>\n\n") == hidden
+    assert scan_huge_post(b"From: relay@x, (", b"\x80", b" via Dev)\n\n") == hidden
+    assert scan_huge_post(b"From: relay@x, (", b"=?utf-8?q?a?= ", b"via Dev)\n\n") == hidden
+    cut = (1, "census: -: may be cut short\ncensus: read 2 messages\n")
+    assert scan_huge_post(b"From: ann@x\n\n", b"x", b"") == cut
+
+
 def a_thread_takes_about_a_kilobyte():
     threads = 200_000
     archive = (message(f"user{n}@x", "bo@x", 0, n) for n in range(threads))
@@ -141,6 +168,7 @@ for check in [
     a_huge_message_is_read,
     a_huge_header_is_read,
     a_huge_list_of_recipients_is_counted,
+    an_author_is_looked_for_in_a_huge_header,
     a_thread_takes_about_a_kilobyte,
 ]:
     if os.fork() == 0:
