@@ -85,6 +85,9 @@ fn mailing_list(headers: Header) -> Person? {
 
 // Returns the senders, and whether they stand in for an author who wasn't found.
 fn find_senders(headers: Header, list: Person?) -> (List<Person>, Bool) {
+  // The list never passes for an author.
+  claim if result.0.any(sender => sender == list) { result.1 }
+
   from = people(headers, ["from"])
   is_from_list = from.any(sender => sender == list)
   if is_from_list and moved_author(headers, list) is some(author) { return ([author], false) }
@@ -116,11 +119,15 @@ fn has_via(value: [u8]) -> Bool {
 
 // Others are in Cc too, in any order, so only the name tells which of them is the author.
 fn author_in_cc(headers: Header, list: Person?) -> Person? {
+  claim result is none or result != list
+
   name = try name_before_via(headers, list)
   if name.is_blank() { return none }  // It would match an address that has no name.
 
   var author: Person? = none
   headers.each_mailbox("cc", mailbox => {
+    invariant author is none or author != list
+
     if author is none and plain_name(mailbox) == name and person(mailbox.address) != list {
       author = person(mailbox.address)
     }
