@@ -1,24 +1,27 @@
 # Notes
 
 ## Open questions about the spec
-1. **Is a comment a name?** In `dev@x (Ann via Dev)` or `ann@x (Ann)`, we take the address to have
-   no name, so such an author isn't found in Cc, and is reported as hidden.
+1. **Should a lone CR in a people file be refused?** It isn't a line end, and isn't among the
+   reasons to refuse a line, so we ignore it like any other word. A file whose lines all end in a
+   lone CR is then one line, and its addresses up to the first comment are one person.
 
 ## Rules that must always hold
 1. Nobody is counted twice because of a plus-tag, or because of case, which is folded a letter at a
    time. Normalizing an address that's already normalized leaves it unchanged.
-2. Addresses that differ in their name or their domain stay different people.
+2. Addresses that differ in their name or their domain stay different people, unless the people file
+   joins them. Then they're one person everywhere, and a robot is nobody.
 3. A merge keeps the larger value in each slot, and never lowers a register. A slot's value is its
    rank: a merge keeps the larger rank, and both registers' flags for the two ranks just below it.
    So the merged byte is never below either byte, but it can be above both.
-4. Merging separate runs, in any order, gives what one run over all of the mail gives.
+4. Merging runs that agree, in any order, gives what one run over all of the mail gives. Runs that
+   disagree are never merged. Two runs agree when their people files treat every address alike.
 5. The true count is inside the printed range about 19 times in 20.
-6. Memory holds the registers and one message, however large the archive is. Every month and thread
-   has its own registers, so memory grows with the number of months and threads, and never with the
-   number of messages or people.
-7. My archive is never overwritten, and an unreadable file never passes for a whole one. A saved
-   file that's damaged or cut short is refused. A mailbox that stops in the middle of a line is
-   never counted without a warning, but other damage to a mailbox may go unseen.
+6. Memory holds the registers, the people files and one message, however large the archive is. Every
+   month and thread has its own registers, so memory grows with the number of months and threads,
+   and never with the number of messages or of people in them.
+7. My archive and my people files are never overwritten, and an unreadable file never passes for a
+   whole one. A saved file that's damaged or cut short is refused. A mailbox that stops in the
+   middle of a line is never counted without a warning, but other damage to a mailbox may go unseen.
 8. Being in Cc makes someone a sender only when the list's From gives their name.
 9. A message whose author is known to be hidden is never counted without a warning.
 
@@ -48,10 +51,28 @@
   has exactly that name. If none has, or the name is blank, the sender is still taken from From.
 - Names are compared with their encoded words decoded and all their double quotes dropped. A tab,
   which folding a line can leave, counts as a space. Capitals and single quotes matter.
+- A comment isn't a name. In `dev@x (Ann via Dev)` or `ann@x (Ann)`, the address has no name, so
+  such an author isn't found in Cc, and is reported as hidden.
 - A message has a hidden author when its sender is still taken from From, although From holds its
   List-Post address or, once decoded, has ` via ` anywhere in it. Here too a tab counts as a space,
   and `via` is in lower case. If From has no address, the message is only reported as having no
   sender.
+- An address in a people file is read as it would be in From. So spaces around it and comments in it
+  are dropped, git's `<ann@laptop.(none)>` matches mail from that address, and `< >` and `<"">` are
+  empty.
+- A line of a people file is refused if it has no address, an empty one, a `<` that isn't closed
+  before the next `<` or the line's end, or bytes that aren't UTF-8, even in its comment. A line
+  with only spaces, tabs or a comment is skipped, whatever bytes the comment has. Only the first bad
+  line is reported.
+- A byte-order mark at the start of a people file is dropped. `--people -` is a wrong command line.
+- Joined addresses are counted as whichever of their normal forms comes first in byte order. Any
+  address that's joined to a robot is a robot.
+- Senders and recipients are found before the people file is applied. So naming a list as a robot
+  loses no post whose author was found, and a list's other addresses are still recipients unless
+  they're named as robots.
+- A message that has senders, all of them robots, is left out. It makes no row, its recipients
+  aren't counted, and it gives no thread its date or subject. Replies to it count in the thread that
+  they name. The summary's other numbers still include it.
 - Months are in UTC, by the Date field. A date with no known zone is taken as UTC. If Date can't be
   read, the separator line's date is used, and failing that the month is `undated`.
 - A message's thread is the first ID in its References, or else in its In-Reply-To, or else its own.
@@ -74,9 +95,13 @@
 - A file that stops so early that its first line isn't a separator is refused as not an mbox file.
 - If any input can't be read, no counts are printed and nothing is saved.
 - `--save` replaces only an empty file or saved registers, and never a file that's named as an
-  input.
+  input or with `--people`.
 - A saved file holds thread IDs and subjects as they were written. Senders and recipients are only
-  in its registers.
+  in its registers. Of the people files it holds only a digest, with which someone who has guessed
+  all of their aliases and robots could confirm the guess.
+- People files that join nobody and name no robot agree with having none, and so do files that were
+  saved before there was `--people`. Which robots are joined to each other doesn't matter. Earlier
+  versions refuse a file that was saved with aliases or robots, as damaged.
 - `merge - b --save a < a` is allowed, and is right by itself. But of two such runs at once, one's
   additions are lost.
 - Files that an earlier version saved still merge, and they keep that version's mistakes. Earlier
