@@ -99,6 +99,14 @@ fn each_mailbox_in(list: [u8], visit: fn(Mailbox)) {
   for mailbox in mime.parse_mailboxes_lossy(unmasked(text_of(list))) { visit(mailbox) }
 }
 
+// Returns the address that a header would give for this text in angle brackets, or the text itself
+// if a header couldn't hold it.
+pub fn address_in_brackets(inside: Str) -> Text {
+  var found: Text = inside
+  each_mailbox_in("<{inside}>", mailbox => { found = mailbox.address })
+  found
+}
+
 // extra/mime only knows an address by its @, and would take `ann at x.org, Bo <bo@x>` for one name
 // and Bo's address. A mask that could be part of a name is left for address.normalize.
 fn unmasked(list: [u8]) -> List<u8> {
