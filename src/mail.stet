@@ -44,8 +44,10 @@ pub fn person(written: Str) -> Person? {
   claim (result is none) == (address.normal_form(written.char_list()).size == 0)
 
   normal = address.normalize(written.char_list())
-  if normal.is_empty() { none } else { xxh.xxh64(Text.from_chars(normal)) }
+  if normal.is_empty() { none } else { hash(Text.from_chars(normal)) }
 }
+
+pub fn hash(normal: Str) -> Person { xxh.xxh64(normal) }
 
 // Only the normal form is hashed, so all that address.stet proves of it holds of the hashes too.
 pub proof fn one_address_has_one_hash(a: Str, b: Str) {
