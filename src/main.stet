@@ -5,6 +5,7 @@ import system
 import extra/mbox
 import ./census { Census }
 import ./report
+import ./roster { Roster }
 import ./saved
 import ./scan
 
@@ -39,10 +40,11 @@ claim before report.write(_, _) { take_census returned _ }
 fn scan_mailboxes(mailboxes: Inputs) -> Census {
   claim if succeeds { scan.count_mailbox.calls.size == mailboxes.size }
 
+  people = Roster.of([])
   var counted = Census.new(), summary = scan.Summary {}
   for mailbox in mailboxes {
     var input = io.reader_or_stdin(mailbox.path())
-    ending = scan.count_mailbox(edit counted, edit summary, () => input.next()) catch e {
+    ending = scan.count_mailbox(edit counted, edit summary, people, () => input.next()) catch e {
       match e {
         io.Error(failure) => fail failure
         mbox.FormatError(_) => fail Failure { message: "{mailbox.text()}: not an mbox file" }

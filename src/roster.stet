@@ -1,6 +1,6 @@
 // Who is who: whom each address counts as, by the lines of the people files.
 import graph { UnionFind }
-import ./mail { Person }
+import ./mail { Mail, Person }
 import ./people_file { Line }
 
 // An address that counts as itself is in neither field, and a robot has no alias.
@@ -51,4 +51,20 @@ fn number_of(normal: Str, named: Set<Person>) -> Size {
 // Returns none for a robot.
 pub fn Roster.counts_as(self, person: Person) -> Person? {
   if @robots.has(person) { none } else { @aliases.get(person) else person }
+}
+
+// Returns the message as it's to be counted, or none if only robots sent it.
+pub fn Roster.apply(self, take message: Mail) -> Mail? {
+  had_senders = not message.senders.is_empty()
+  @rename(edit message.senders)
+  if had_senders and message.senders.is_empty() { return none }
+
+  @rename(edit message.recipients)
+  message
+}
+
+// It works in place, since one message can name millions of addresses.
+fn Roster.rename(self, edit named: List<Person>) {
+  named.retain(person => not @robots.has(person))
+  for edit person in named { person = @aliases.get(person) else person }
 }

@@ -28,18 +28,19 @@ fn people(who: Who?) -> List<mail.Person> {
   [mail.person(named.address) else panic("a sample's address isn't empty")]
 }
 
+pub fn mail_of(sample: Sample) -> Mail {
+  Mail {
+    senders: people(sample.from),
+    recipients: people(sample.to),
+    sent_at: time.parse(sample.when.date),
+    thread: sample.thread.map(topic => "{topic.name}@id"),
+    subject: sample.subject.name,
+  }
+}
+
 pub fn census_of(samples: [Sample]) -> Census {
   var counted = Census.new()
-  for sample in samples {
-    counted.add(Mail {
-      senders: people(sample.from),
-      recipients: people(sample.to),
-      sent_at: time.parse(sample.when.date),
-      thread: sample.thread.map(topic => "{topic.name}@id"),
-      subject: sample.subject.name,
-    })
-  }
-
+  for sample in samples { counted.add(mail_of(sample)) }
   counted
 }
 

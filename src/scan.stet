@@ -4,6 +4,7 @@ import extra/mbox
 import ./census { Census }
 import ./header
 import ./mail { Mail }
+import ./roster { Roster }
 
 // How many messages were read, and how many of them couldn't be counted in full.
 pub data Summary {
@@ -12,6 +13,7 @@ pub data Summary {
   no_date: Int = 0,
   no_thread: Int = 0,
   hidden_author: Int = 0,
+  left_out: Int = 0,  // sent only by robots
 }
 
 // An mbox file has no mark at its end, so an unfinished line is the only sign of a cut.
@@ -21,6 +23,7 @@ pub type Ending = between_lines | mid_line
 pub fn count_mailbox<E>(
   edit counted: Census,
   edit summary: Summary,
+  people: Roster,
   next_chunk: fn() -> List<u8>? fails E | mbox.FormatError | mbox.TooLargeError,
 ) -> Ending {
   var reader = mbox.Reader.new()
@@ -34,12 +37,12 @@ pub fn count_mailbox<E>(
     found = Mail.read(message)
     if is_folder_record(message, found.subject) { continue }
 
-    counted.add(found)
     summary.messages += 1
     summary.no_sender += Int(found.senders.is_empty())
     summary.no_date += Int(found.sent_at is none)
     summary.no_thread += Int(found.thread is none)
     summary.hidden_author += Int(found.has_hidden_author)
+    if people.apply(found) is some(kept) { counted.add(kept) } else { summary.left_out += 1 }
   }
 
   ending
@@ -73,5 +76,6 @@ pub fn Summary.text(self) -> Text {
     if count > 0 { line.add(", {count.with_commas()} with {lack}") }
   }
 
+  if @left_out > 0 { line.add(", {@left_out.with_commas()} left out") }
   line
 }

@@ -1,9 +1,14 @@
+import ./directories { Directory, Entry, counted_as, roster_of }
 import ./posts { Post }
-import ./samples { Samples, census_of, mailbox_of }
+import ./samples { Samples, Who, census_of, mailbox_of }
 
-fn scan_in_chunks(mailbox: Str, chunk_size: Int) -> (Census, Summary, Ending) {
+fn scan_in_chunks(
+  mailbox: Str,
+  chunk_size: Int,
+  directory: [Entry] = [],
+) -> (Census, Summary, Ending) {
   var counted = Census.new(), summary = Summary {}, rest = mailbox.bytes
-  ending = count_mailbox(edit counted, edit summary, () => {
+  ending = count_mailbox(edit counted, edit summary, roster_of(directory), () => {
     if rest.is_empty() { return none }
     chunk = rest.first_items(chunk_size)
     rest = rest[chunk.size..]
@@ -23,6 +28,38 @@ test "where the chunks end doesn't matter" (messages: Samples) {
 test "the last byte says how a mailbox ends, whichever chunk it's in" (messages: Samples) {
   mailbox = "{mailbox_of(messages)}From -\n{each("From: ann@", "\nHello\r", "\n ", "\nFrom ")}"
   expect scan_in_chunks(mailbox, each(1, 7, 4096)).2 == :mid_line
+}
+
+fn counted_people(directory: [Entry], who: Who?) -> List<mail.Person> {
+  named = who else return []
+  normal = counted_as(directory, named.address) else return []
+  [mail.hash(normal)]
+}
+
+test "mail is counted as a plain model of the people file says" (
+  messages: Samples,
+  directory: Directory,
+) {
+  var expected = Census.new(), left_out = 0
+  for sample in messages {
+    senders = counted_people(directory, sample.from)
+    if sample.from is not none and senders.is_empty() {
+      left_out += 1
+    } else {
+      recipients = counted_people(directory, sample.to)
+      expected.add(Mail { ..samples.mail_of(sample), senders, recipients })
+    }
+  }
+
+  (counted, summary, _) = scan_in_chunks(mailbox_of(messages), 4096, directory)
+  expect counted == expected
+  expect summary == Summary { ..scan_in_chunks(mailbox_of(messages), 4096).1, left_out }
+}
+
+test "a message that a person sent with a robot is the person's" {
+  mailbox = "From -\nFrom: ann@example.org, bo@example.org\nTo: cy@example.net\n\n"
+  expect scan_in_chunks(mailbox, 4096, [Entry { names: [:ann], kind: :robots }])
+    == scan_in_chunks(mailbox.replace("ann@example.org, ", ""), 4096)
 }
 
 test "a mail program's own record isn't mail" {
@@ -88,3 +125,6 @@ test "Ann's post counts her as its sender, or else says that its author is hidde
 
 expect Summary { messages: 1200, no_thread: 3, hidden_author: 1050 }.text()
   == "read 1,200 messages, 3 with no message ID, 1,050 with a hidden author"
+
+expect Summary { messages: 1200, hidden_author: 5, left_out: 1050 }.text()
+  == "read 1,200 messages, 5 with a hidden author, 1,050 left out"
