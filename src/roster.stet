@@ -1,5 +1,6 @@
 // Who is who: whom each address counts as, by the lines of the people files.
 import graph { UnionFind }
+import sha256 { Sha256 }
 import ./mail { Mail, Person }
 import ./people_file { Line }
 
@@ -67,4 +68,22 @@ pub fn Roster.apply(self, take message: Mail) -> Mail? {
 fn Roster.rename(self, edit named: List<Person>) {
   named.retain(person => not @robots.has(person))
   for edit person in named { person = @aliases.get(person) else person }
+}
+
+pub type Fingerprint = [u8; 32]
+
+// Rosters that treat every address alike have one fingerprint, which is none if they change
+// nothing. Saved files hold it, so the way that it's made must never change.
+pub fn Roster.fingerprint(self) -> Fingerprint? {
+  if @aliases.is_empty() and @robots.is_empty() { return none }
+
+  var digest = Sha256.new()
+  digest.add(u64(@robots.size).le_bytes())
+  for robot in @robots.keys().sorted() { digest.add(robot.le_bytes()) }
+  for alias in @aliases.keys().sorted() {
+    digest.add(alias.le_bytes())
+    digest.add(@aliases[alias].le_bytes())
+  }
+
+  digest.digest()
 }

@@ -1,4 +1,4 @@
-import ./directories { Directory, Name, counted_as, roster_of }
+import ./directories { Directory, Entry, Name, Names, counted_as, roster_of }
 
 fn line(addresses: List<Text>) -> Line { Line { addresses, names_robots: false } }
 
@@ -27,4 +27,31 @@ test "a long chain is one person, or all robots, in whichever order it's written
   }
 
   expect people.counts_as(mail.hash("501@x")) == mail.hash("501@x")
+}
+
+fn treatment(directory: [Entry]) -> List<Text?> {
+  Name.all.map(name => counted_as(directory, name.address))
+}
+
+// Few enough that two different files often treat everyone alike.
+fn small_directories() -> List<List<Entry>> {
+  groups: List<Names> = [[:ann], [:bo], [:ann, :bo], [:cy, :bo], [:cy, :ann], [:bo, :ann, :cy]]
+  entries =
+    groups.flat_map(names => [Entry { names, kind: :person }, Entry { names, kind: :robots }])
+  entries.flat_map(first => entries.map(second => [first, second]))
+}
+
+test "small files have one fingerprint just when they treat everyone alike" {
+  files = small_directories().map(file => (treatment(file), roster_of(file).fingerprint()))
+  for a in files {
+    for b in files { expect (a.1 == b.1) == (a.0 == b.0) }
+  }
+}
+
+test "a line changes the fingerprint just when it changes someone" (file: Directory, more: Entry) {
+  longer = file + [more]
+  fingerprint = roster_of(file).fingerprint()
+  expect (roster_of(longer.reversed()).fingerprint() == fingerprint)
+    == (treatment(longer) == treatment(file))
+  expect (fingerprint is none) == (treatment(file) == treatment([]))
 }
