@@ -5,7 +5,7 @@ import system
 import extra/mbox
 import ./census { Census }
 import ./report
-import ./roster { Roster }
+import ./roster { Fingerprint, Roster }
 import ./saved
 import ./scan
 
@@ -23,6 +23,9 @@ type Command =
 
 type Inputs = List<cli.FileOrDash> where it.size > 0
 
+// A census, and the fingerprint of the people files that it was counted with.
+type Outcome { counted: Census, fingerprint: Fingerprint? }
+
 // Why the run stopped, in words for the user.
 type Failure { message: Text }
 
@@ -34,10 +37,10 @@ claim before io.save_with(path, _, _) {
 }
 
 // Nothing is saved or printed unless the whole count has succeeded.
-claim before saved.write(_, _) { take_census returned _ }
+claim before saved.write(_, _, _) { take_census returned _ }
 claim before report.write(_, _) { take_census returned _ }
 
-fn scan_mailboxes(mailboxes: Inputs) -> Census {
+fn scan_mailboxes(mailboxes: Inputs) -> Outcome {
   claim if succeeds { scan.count_mailbox.calls.size == mailboxes.size }
 
   people = Roster.of([])
@@ -58,24 +61,29 @@ fn scan_mailboxes(mailboxes: Inputs) -> Census {
   }
 
   io.print_error("census: {summary.text()}")
-  counted
+  Outcome { counted, fingerprint: people.fingerprint() }
 }
 
-fn merge_files(files: Inputs) -> Census {
+fn merge_files(files: Inputs) -> Outcome {
   claim if succeeds { saved.merge_into.calls.size == files.size }
 
-  var counted = Census.new()
-  for file in files {
+  var counted = Census.new(), first: Fingerprint? = none
+  for index, file in files {
     var input = io.reader_or_stdin(file.path())
-    saved.merge_into(
+    fingerprint = saved.merge_into(
       edit counted,
       size => read_up_to(edit input, size),
     ) catch saved.Problem(problem) {
       fail Failure { message: "{file.text()}: {problem.message}" }
     }
+
+    if index == 0 { first = fingerprint }
+    if fingerprint != first {
+      fail Failure { message: "{file.text()}: saved with a different people file" }
+    }
   }
 
-  counted
+  Outcome { counted, fingerprint: first }
 }
 
 fn read_up_to(edit input: io.Reader, size: Size) -> List<u8> {
@@ -85,7 +93,7 @@ fn read_up_to(edit input: io.Reader, size: Size) -> List<u8> {
   piece
 }
 
-fn take_census(command: Command) -> Census {
+fn take_census(command: Command) -> Outcome {
   // No failure to open or read an input is passed over.
   claim if succeeds {
     io.reader_or_stdin never failed
@@ -146,12 +154,13 @@ fn run(options: Options) {
 
     // Counting inside the save finds a folder that can't be written before the long part begins.
     io.save_with(out.path(), add => {
-      counted = take_census(options.command)
-      saved.write(counted, add)
+      outcome = take_census(options.command)
+      saved.write(outcome.counted, outcome.fingerprint, add)
+      counted = take outcome.counted
       check_replaceable(out, options.command)  // An archive may have been put there meanwhile.
     })
   } else {
-    counted = take_census(options.command)
+    counted = take_census(options.command).counted
   }
 
   // This comes last, since `| head` ends the program.

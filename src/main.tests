@@ -307,6 +307,27 @@ test "a merge prints and saves nothing unless every file is whole" with scenario
   })
 }
 
+// Saves an empty census as if it had been counted with a people file.
+fn save_with_fingerprint(name: Str, byte: u8) {
+  var file = List<u8>()
+  saved.write(Census.new(), [byte; 32], piece => file.extend(piece))
+  write_file(name, file)
+}
+
+test "a merge refuses the first file that was counted differently" with scenarios {
+  with_tool(() => {
+    _ = run_command("scan january.mbox --save plain")
+    save_with_fingerprint("a", 1)
+    save_with_fingerprint("b", 2)
+    expect run_command("merge a a --save again").exit_code == 0
+    for (inputs, odd) in [("a again b plain", "b"), ("again plain", "plain"), ("plain a b", "a")] {
+      expect run_command("merge {inputs} --save out")
+        == refusal("{odd}: saved with a different people file")
+      expect read_file_bytes("out") is none
+    }
+  })
+}
+
 test "--save never replaces an archive or an input" with scenarios {
   with_tool(() => {
     expect run_command("scan --save january.mbox february.mbox")

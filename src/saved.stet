@@ -2,20 +2,25 @@
 // memory beside the census itself.
 //
 //     the signature
-//     for each month and thread: a 16-bit size, and that many bytes of an Entry
+//     if there were aliases or robots: a 16-bit size, and that many bytes of an Entry for them
+//     for each month and thread: the same
 //     a size of 0, and the CRC-32 of all that came before
 import bytes { Bytes }
 import crc
 import time { YearMonth }
 import ./census { Census, MonthTally, Thread }
 import ./mail { Label }
+import ./roster { Fingerprint }
 
 // Change the number along with the hash, the normalizing or the choice of slots, since registers
 // that were filled in different ways would count everyone twice when they're merged. NOTES.md has
 // the small changes that kept it.
 pub const signature = "mailbox census registers 1\n"
 
-type Entry = month(month: YearMonth?, tally: MonthTally) | thread(id: Label, thread: Thread)
+type Entry =
+  | month(month: YearMonth?, tally: MonthTally)
+  | thread(id: Label, thread: Thread)
+  | people(fingerprint: Fingerprint)
 
 Entry is Bytes { is_saved = true }
 
@@ -26,9 +31,10 @@ pub table Problem | message: Str {
 }
 
 // The entries are sorted, so equal censuses make equal files.
-pub fn write<E>(counted: Census, add: fn([u8]) fails E) {
+pub fn write<E>(counted: Census, fingerprint: Fingerprint?, add: fn([u8]) fails E) {
   add(signature)
   var checksum = crc.crc32(0, signature)
+  if fingerprint is some(known) { add_entry(:people(known), edit checksum, add) }
   for month in counted.sorted_months() {
     add_entry(:month(month, counted.months[month]), edit checksum, add)
   }
@@ -56,11 +62,15 @@ fn encode(entry: Entry) -> List<u8> {
 }
 
 // `read(n)` returns the file's next n bytes, or fewer at its end. Damage may not show until the
-// checksum, so after a failure `counted` must be thrown away.
-pub fn merge_into<E>(edit counted: Census, read: fn(Size) -> List<u8> fails E | Problem) {
+// checksum, so after a failure `counted` must be thrown away. So it must if the fingerprint that
+// this returns isn't that of the files before.
+pub fn merge_into<E>(
+  edit counted: Census,
+  read: fn(Size) -> List<u8> fails E | Problem,
+) -> Fingerprint? {
   if read(signature.size) != signature.bytes { fail Problem.foreign }
 
-  var checksum = crc.crc32(0, signature)
+  var checksum = crc.crc32(0, signature), fingerprint: Fingerprint? = none
   loop {
     header = read(2)
     size = header.le16(0) else fail Problem.cut_short
@@ -74,9 +84,12 @@ pub fn merge_into<E>(edit counted: Census, read: fn(Size) -> List<u8> fails E | 
     match entry {
       :month(month, tally) => counted.merge_month(month, tally)
       :thread(id, thread) => counted.merge_thread(id, thread)
+      :people(known) if fingerprint is none => fingerprint = known
+      :people(_) => fail Problem.damaged
     }
   }
 
   expected = read(4).le32(0) else fail Problem.cut_short
   if checksum != expected or not read(1).is_empty() { fail Problem.damaged }
+  fingerprint
 }

@@ -1,30 +1,31 @@
 import ./samples { Sample, Samples, census_of }
 
-fn file_of(counted: Census) -> List<u8> {
+fn file_of(counted: Census, fingerprint: Fingerprint? = none) -> List<u8> {
   var file = List<u8>()
-  write(counted, piece => file.extend(piece))
+  write(counted, fingerprint, piece => file.extend(piece))
   file
 }
 
-fn load(file: [u8]) -> Census {
+fn load(file: [u8]) -> (Census, Fingerprint?) {
   var counted = Census.new(), at = 0
-  merge_into(edit counted, size => {
+  fingerprint = merge_into(edit counted, size => {
     piece = file[at..].first_items(size)
     at += piece.size
     copy piece
   })
 
-  counted
+  (counted, fingerprint)
 }
 
-// It has an entry of each kind.
+// It has a month and a thread, and is tried with and without a fingerprint.
 fn small_file() -> List<u8> {
-  file_of(census_of([Sample { from: :ann, to: :bo, when: :january, thread: :tea, subject: :tea }]))
+  sample = Sample { from: :ann, to: :bo, when: :january, thread: :tea, subject: :tea }
+  file_of(census_of([sample]), if each(false, true) { [7; 32] } else { none })
 }
 
-test "saved registers read back as they were" (messages: Samples) {
+test "saved registers read back as they were" (messages: Samples, fingerprint: Fingerprint?) {
   counted = census_of(messages)
-  expect load(file_of(counted)) == counted
+  expect load(file_of(counted, fingerprint)) == (counted, fingerprint)
 }
 
 test "a thread with the longest labels, at the ends of the calendar, reads back" {
@@ -39,7 +40,7 @@ test "a thread with the longest labels, at the ends of the calendar, reads back"
     subject: label,
   })
 
-  expect sent_at is not none and load(file_of(counted)) == counted
+  expect sent_at is not none and load(file_of(counted)) == (counted, none)
 }
 
 test "the order of the mail doesn't change the file" (messages: Samples) {
@@ -81,5 +82,16 @@ test "a register that no run could make is refused, even under a good checksum" 
   at = file.find_bytes([0; 64]) else panic("most registers are empty")
   file[at] = each(1, 5, 9, 4 * 42, 255)
   file[body_size..].copy_from(crc.crc32(0, file[..body_size]).le_bytes())
+  expect load(file) fails :damaged
+}
+
+test "a file with two fingerprints is refused, even under a good checksum" {
+  var file = copy signature.bytes, checksum = crc.crc32(0, signature)
+  for byte in [u8(1), 2] {
+    add_entry(:people([byte; 32]), edit checksum, piece => file.extend(piece))
+  }
+
+  file.put_le16(0)
+  file.put_le32(crc.crc32(0, file))
   expect load(file) fails :damaged
 }
