@@ -4,6 +4,7 @@ import io
 import system
 import extra/mbox
 import ./census { Census }
+import ./people_file
 import ./report
 import ./roster { Fingerprint, Roster }
 import ./saved
@@ -18,8 +19,14 @@ data Options {
 Options is cli.Cli { save as "--save FILE", command as "COMMAND" }
 
 type Command =
-  | scan(mailboxes: Inputs)  // read mbox files, or - for standard input
-  | merge(saved: Inputs)     // combine files that --save wrote
+  | scan(mailboxes: Inputs, ScanOptions)  // read mbox files, or - for standard input
+  | merge(saved: Inputs)                  // combine files that --save wrote
+
+data ScanOptions {
+  people: List<cli.File>,  // count people by this file of aliases and robots (may be repeated)
+}
+
+ScanOptions is cli.Cli { people as "--people FILE" }
 
 type Inputs = List<cli.FileOrDash> where it.size > 0
 
@@ -40,10 +47,24 @@ claim before io.save_with(path, _, _) {
 claim before saved.write(_, _, _) { take_census returned _ }
 claim before report.write(_, _) { take_census returned _ }
 
-fn scan_mailboxes(mailboxes: Inputs) -> Outcome {
+fn read_people(files: [cli.File]) -> Roster {
+  var lines = List<people_file.Line>()
+  for file in files {
+    var number = 0
+    io.reader(file.path()).each_line(line => {
+      number += 1
+      if people_file.parse_line(line) is some(parsed) { lines.push(parsed) }
+    }) catch people_file.Problem(problem) {
+      fail Failure { message: "{file.text()}: line {number}: {problem.message}" }
+    }
+  }
+
+  Roster.of(lines)
+}
+
+fn scan_mailboxes(mailboxes: Inputs, people: Roster) -> Outcome {
   claim if succeeds { scan.count_mailbox.calls.size == mailboxes.size }
 
-  people = Roster.of([])
   var counted = Census.new(), summary = scan.Summary {}
   for mailbox in mailboxes {
     var input = io.reader_or_stdin(mailbox.path())
@@ -102,8 +123,15 @@ fn take_census(command: Command) -> Outcome {
   }
 
   match command {
-    :scan(mailboxes) => scan_mailboxes(mailboxes)
+    :scan(mailboxes, options) => scan_mailboxes(mailboxes, read_people(options.people))
     :merge(files) => merge_files(files)
+  }
+}
+
+fn named_inputs(command: Command) -> List<cli.File> {
+  match command {
+    :scan(mailboxes, options) => mailboxes.filter_map(input => input.file()) + options.people
+    :merge(files) => files.filter_map(input => input.file())
   }
 }
 
@@ -127,11 +155,7 @@ fn check_replaceable(out: cli.File, command: Command) {
   existing = io.stat(out.path()) else return
 
   // Two merges that both added to one running total could lose each other's work.
-  inputs = match command {
-    :scan(files) | :merge(files) => files
-  }
-
-  if inputs.any(input => input.path() is some(path) and io.is_same_file(path, out.path())) {
+  if named_inputs(command).any(input => io.is_same_file(input.path(), out.path())) {
     fail Failure { message: "{out.text()}: --save can't replace one of the inputs" }
   }
 

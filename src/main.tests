@@ -387,3 +387,261 @@ test "two runs that share a saved file act as if one ran after the other" with s
     check_concurrent(other, "scan february.mbox --save a", reads: ["merge a"])
   })
 }
+
+fn dated(day: Str, id: Str, subject: Str, fields: [Str]) -> Text {
+  """
+    From list@x.org Mon Jan 15 10:00:00 2024
+    {fields.join("\n")}
+    Date: {day} 2024 10:00:00 +0000
+    Subject: {subject}
+    Message-ID: <{id}@id>
+
+    Text.
+
+
+    """
+}
+
+const ann_moves: Text = [
+  dated("15 Jan", "plan", "Release plan", ["From: Ann <ann@x.org>", "To: bo@x.org"]),
+  dated("16 Jan", "j2", "Re: Release plan", [
+    "From: Bo <bo@x.org>",
+    "To: alee@old.example",
+    "Cc: cy@x.org",
+    "References: <plan@id>",
+  ]),
+  dated("17 Jan", "j3", "Re: Release plan", [
+    "From: annie at home.example (Annie)",
+    "To: bo@x.org",
+    "References: <plan@id>",
+  ]),
+  dated("22 Jan", "note", "Note to self", ["From: A.Lee+notes@UNI.example", "To: ann@x.org"]),
+].join("")
+
+const robots_post: Text = [
+  dated("01 Feb", "b1", "Build passed", ["From: builds@ci.example", "To: dee@x.org"]),
+  dated("02 Feb", "b2", "Build failed", ["From: Jenkins <jenkins@ci.example>", "To: dee@x.org"]),
+  dated("03 Feb", "f3", "Re: Build failed", [
+    "From: alee@old.example",
+    "To: jenkins@ci.example",
+    "Cc: bo@x.org",
+    "References: <b2@id>",
+  ]),
+  dated("04 Feb", "f4", "Re: Release plan", [
+    "From: builds@ci.example, cy@x.org",
+    "To: fay@x.org",
+    "References: <plan@id>",
+  ]),
+  dated("05 Feb", "f5", "Unsigned", ["To: eve@x.org, builds@ci.example"]),
+  dated("01 Mar", "b3", "Build passed", [
+    "From: builds@ci.example, jenkins@ci.example",
+    "To: dee@x.org",
+  ]),
+].join("")
+
+const who_is_who = """
+  # Who is who
+  Ann Lee <ann@x.org> <ALee+lists@old.example>   # never <bo@x.org>
+  <annie@home.example> <a.lee@uni.example>
+
+  Bo <bo@x.org>
+  <alee at old.example> Annie <annie@home.example>
+    ! <builds@ci.example>
+  <Builds@ci.example> <jenkins@ci.example>
+
+  """
+
+const scan_ann = "scan jan.mbox --people people.txt --save jan.ull"
+
+// Together these files say what people.txt does.
+const scan_robots = "scan --people robots.txt --people aliases.txt feb.mbox --save feb.ull"
+
+fn with_people(scene: fn()) {
+  with_tool(() => {
+    write_file("jan.mbox", ann_moves)
+    write_file("feb.mbox", robots_post)
+    write_file("people.txt", who_is_who)
+    write_file(
+      "aliases.txt",
+      "<A.Lee@uni.example> <annie@home.example> <alee@old.example> <ann@x.org>\r\n<ann@x.org> <alee@old.example>",
+    )
+    write_file(
+      "robots.txt",
+      "!<jenkins@ci.example>\n! The build server <builds+nightly@ci.example>\n",
+    )
+    write_file("nobody.txt", "# Names only\nAnn Lee <ann@x.org>\n<Bo@x.org> <bo+dev@x.org>\n")
+    scene()
+  })
+}
+
+test "addresses that the people file chains are one person" with scenarios {
+  expected = CommandResult {
+    stdout: """
+      month       senders        95% range  participants        95% range
+      2024-01           2              2-3             3              3-4
+      all               2              2-3             3              3-4
+
+      thread      senders        95% range  participants        95% range  subject                                   id
+      2024-01-15        2              2-3             3              3-4  Release plan                              <plan@id>
+      2024-01-22        1              1-2             1              1-2  Note to self                              <note@id>
+
+      """,
+    stderr: "census: read 4 messages\n",
+  }
+
+  with_people(() => { expect run_command(scan_ann) == expected })
+}
+
+test "robots are nobody, and what only they sent is left out" with scenarios {
+  expected = CommandResult {
+    stdout: """
+      month       senders        95% range  participants        95% range
+      2024-02           2              2-3             5              5-6
+      all               2              2-3             5              5-6
+
+      thread      senders        95% range  participants        95% range  subject                                   id
+      2024-02-03        1              1-2             2              2-3  Re: Build failed                          <b2@id>
+      2024-02-04        1              1-2             2              2-3  Re: Release plan                          <plan@id>
+      2024-02-05        0              0-0             1              1-2  Unsigned                                  <f5@id>
+
+      """,
+    stderr: "census: read 6 messages, 1 with no sender, 3 left out\n",
+  }
+
+  with_people(() => { expect run_command(scan_robots) == expected })
+}
+
+test "naming a list as a robot loses no post whose author was found" with scenarios {
+  posts = [
+    dated("01 Apr", "q", "Question", [
+      "From: Ann via Dev <dev@lists.example>",
+      "To: dev@old-lists.example",
+      "Cc: Ann <ann@x.org>",
+      "List-Post: <mailto:dev@lists.example>",
+    ]),
+    dated("02 Apr", "l2", "Re: Question", [
+      "From: Annie via Dev <dev@lists.example>",
+      "Reply-To: annie@home.example",
+      "To: bo@x.org",
+      "List-Post: <mailto:dev@lists.example>",
+      "References: <q@id>",
+    ]),
+    dated("03 Apr", "l3", "Re: Question", [
+      "From: Cy via Dev <dev@lists.example>",
+      "To: dee@x.org",
+      "List-Post: <mailto:dev@lists.example>",
+      "References: <q@id>",
+    ]),
+    dated("04 Apr", "l4", "Re: Question", [
+      "From: Builds via Dev <dev@lists.example>",
+      "Reply-To: builds@ci.example",
+      "To: dee@x.org",
+      "List-Post: <mailto:dev@lists.example>",
+      "References: <q@id>",
+    ]),
+  ].join("")
+  expected = CommandResult {
+    stdout: """
+      month       senders        95% range  participants        95% range
+      2024-04           1              1-2             2              2-3
+      all               1              1-2             2              2-3
+
+      thread      senders        95% range  participants        95% range  subject                                   id
+      2024-04-01        1              1-2             2              2-3  Question                                  <q@id>
+
+      """,
+    stderr: "census: read 4 messages, 1 with a hidden author, 2 left out\n",
+  }
+
+  with_tool(() => {
+    write_file(
+      "people.txt",
+      "! <dev@lists.example> <dev@old-lists.example> <builds@ci.example>\n<ann@x.org> <annie@home.example>\n",
+    )
+    expect run_command("scan - --people people.txt", input: posts) == expected
+  })
+}
+
+test "runs merge if their people files say the same in other words" with scenarios {
+  expected = CommandResult {
+    stdout: """
+      month       senders        95% range  participants        95% range
+      2024-01           2              2-3             3              3-4
+      2024-02           2              2-3             5              5-6
+      all               3              3-4             5              5-6
+
+      thread      senders        95% range  participants        95% range  subject                                   id
+      2024-01-15        3              3-4             4              4-5  Release plan                              <plan@id>
+      2024-02-03        1              1-2             2              2-3  Re: Build failed                          <b2@id>
+      2024-01-22        1              1-2             1              1-2  Note to self                              <note@id>
+      2024-02-05        0              0-0             1              1-2  Unsigned                                  <f5@id>
+
+      """,
+  }
+
+  with_people(() => {
+    _ = run_command(scan_ann)
+    _ = run_command(scan_robots)
+    expect run_command("merge feb.ull jan.ull feb.ull --save both.ull") == expected
+
+    _ = run_command("scan feb.mbox --people nobody.txt --save plain.ull")
+    expect run_command("merge both.ull jan.ull plain.ull")
+      == refusal("plain.ull: saved with a different people file")
+
+    wrong = run_command("merge jan.ull feb.ull --people people.txt")
+    expect wrong.exit_code == 2 and wrong.stdout == ""
+  })
+}
+
+test "a people file that joins nobody is the same as none" with scenarios {
+  expected = CommandResult {
+    stdout: """
+      month       senders        95% range  participants        95% range
+      2024-02           4              4-5             8              8-9
+      2024-03           2              2-3             3              3-4
+      all               4              4-5             8              8-9
+
+      thread      senders        95% range  participants        95% range  subject                                   id
+      2024-02-02        2              2-3             4              4-5  Build failed                              <b2@id>
+      2024-03-01        2              2-3             3              3-4  Build passed                              <b3@id>
+      2024-02-04        2              2-3             3              3-4  Re: Release plan                          <plan@id>
+      2024-02-01        1              1-2             2              2-3  Build passed                              <b1@id>
+      2024-02-05        0              0-0             2              2-3  Unsigned                                  <f5@id>
+
+      """,
+    stderr: "census: read 6 messages, 1 with no sender\n",
+  }
+
+  with_people(() => {
+    expect run_command("scan feb.mbox --people nobody.txt --save a") == expected
+    expect run_command("scan feb.mbox --save b") == expected
+    expect read_file_bytes("a") == read_file_bytes("b")
+  })
+}
+
+test "a bad people file stops the scan before any mail is read" with scenarios {
+  with_people(() => {
+    write_file(
+      "bad.txt",
+      "# Who is who\n\n<ann@x.org> <alee@old.example <annie@home.example>\n<bo@x.org> <bob@x.org>\n",
+    )
+    expect run_command("scan jan.mbox --people bad.txt")
+      == refusal("bad.txt: line 3: a < isn't closed")
+    expect run_command("scan absent.mbox --people people.txt --people bad.txt --save a")
+      == refusal("bad.txt: line 3: a < isn't closed")
+    expect run_command("scan absent.mbox --people missing --people people.txt --save a")
+      == refusal("missing: no such file or folder")
+    expect read_file_bytes("a") is none
+  })
+}
+
+test "--save never replaces a people file, even an empty one" with scenarios {
+  with_people(() => {
+    write_file("empty.txt", "")
+    expect run_command("scan jan.mbox --people people.txt --people empty.txt --save ./empty.txt")
+      == refusal("./empty.txt: --save can't replace one of the inputs")
+    expect run_command("scan jan.mbox --save people.txt")
+      == refusal("people.txt: --save only replaces a file of saved registers")
+    expect read_file("empty.txt") == "" and read_file("people.txt") == who_is_who
+  })
+}
