@@ -23,7 +23,7 @@ type Command =
   | merge(saved: Inputs)                  // combine files that --save wrote
 
 data ScanOptions {
-  people: List<cli.File>,  // count people by this file of aliases and robots (may be repeated)
+  people: List<cli.File>,  // count people by this file of aliases and robots
 }
 
 ScanOptions is cli.Cli { people as "--people FILE" }
