@@ -44,3 +44,22 @@ pub fn counted_as(directory: [Entry], address: Str) -> Text? {
 
   joined.min_by(normal => copy normal.bytes)
 }
+
+pub fn treatment(directory: [Entry]) -> List<Text?> {
+  Name.all.map(name => counted_as(directory, name.address))
+}
+
+pub fn file_of(directory: [Entry]) -> Text {
+  var file = ""
+  for entry in directory {
+    addresses = entry.names.map(name => "<{name.address}>").join(" ")
+    file.add(match entry.kind {
+      :person => "{addresses}\n"
+      :commented => "# <bo@example.org>\n\nAnn! {addresses} # <cy@example.net>\n"
+      :respelled => "{addresses.upper_ascii().replace("@", "+tag at ")}\r\n \t\r\n"
+      :robots => "\t! {addresses}\r\n"
+    })
+  }
+
+  file
+}

@@ -5,6 +5,7 @@ import server/scenarios {
   CommandResult, check_all_or_nothing, check_concurrent, read_file, read_file_bytes, run_command,
   start_command, write_file,
 }
+import ./directories { Directory }
 import ./samples { Sample, Samples, Topic, Who, mailbox_of }
 
 const january: Str = embed "../examples/january.mbox"
@@ -643,5 +644,53 @@ test "--save never replaces a people file, even an empty one" with scenarios {
     expect run_command("scan jan.mbox --save people.txt")
       == refusal("people.txt: --save only replaces a file of saved registers")
     expect read_file("empty.txt") == "" and read_file("people.txt") == who_is_who
+  })
+}
+
+test "two runs merge into one run's result, unless they treat someone differently" (
+  a: Samples,
+  b: Samples,
+  file: Directory,
+  more: directories.Entry,
+) with scenarios {
+  agree = directories.treatment(file + [more]) == directories.treatment(file)
+  with_tool(() => {
+    write_file("a", mailbox_of(a))
+    write_file("b", mailbox_of(b))
+    write_file("people", directories.file_of(file))
+    write_file("reversed", directories.file_of(file.reversed()))
+    write_file("more", directories.file_of([more]))
+    whole = run_command("scan a b --people people --save whole.ull")
+    expect run_command("scan a --people people --save a.ull").exit_code == 0
+    expect run_command("scan b --people more --people reversed --save b.ull").exit_code == 0
+    for (first, second) in [("a.ull", "b.ull"), ("b.ull", "a.ull")] {
+      merged = run_command("merge {first} {second} --save merged")
+      if agree {
+        expect merged == CommandResult { stdout: whole.stdout }
+        expect read_file_bytes("merged") == read_file_bytes("whole.ull")
+      } else {
+        expect merged == refusal("{second}: saved with a different people file")
+        expect read_file_bytes("merged") is none
+      }
+    }
+  })
+}
+
+test "a byte-order mark doesn't turn the first line's robots into people" with scenarios {
+  with_people(() => {
+    write_file("marked.txt", "\u{feff}! <builds@ci.example> <jenkins@ci.example>\r\n")
+    expect run_command("scan feb.mbox --people marked.txt")
+      == run_command("scan feb.mbox --people robots.txt")
+  })
+}
+
+// Runs that agree would be refused if the fingerprint changed between versions.
+test "a people file is saved as it first was, and without its addresses" with scenarios {
+  with_people(() => {
+    _ = run_command(scan_ann)
+    file = read_file_bytes("jan.ull") else panic("it was just saved")
+    expect not file.contains("example") and not file.contains("x.org")
+    expect codec.hex(sha256.sha256(file))
+      == "6a64b573f654e31f6c40dc6f960b6fd1f909e93f90606212d36bd98546db8e81"
   })
 }

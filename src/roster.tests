@@ -1,4 +1,4 @@
-import ./directories { Directory, Entry, Name, Names, counted_as, roster_of }
+import ./directories { Directory, Entry, Name, Names, counted_as, roster_of, treatment }
 
 fn line(addresses: List<Text>) -> Line { Line { addresses, names_robots: false } }
 
@@ -27,10 +27,6 @@ test "a long chain is one person, or all robots, in whichever order it's written
   }
 
   expect people.counts_as(mail.hash("501@x")) == mail.hash("501@x")
-}
-
-fn treatment(directory: [Entry]) -> List<Text?> {
-  Name.all.map(name => counted_as(directory, name.address))
 }
 
 // Few enough that two different files often treat everyone alike.
