@@ -3,6 +3,7 @@
 import itertools
 import os
 import random
+import resource
 import subprocess
 
 MB = 1 << 20
@@ -162,6 +163,37 @@ def a_thread_takes_about_a_kilobyte():
     assert max(scan_peak, merge_peak) < 40 * MB + 1024 * threads, (scan_peak, merge_peak)
 
 
+def a_huge_people_file_is_quick():
+    size = 100_000
+    addresses = [f"<user{n:06}@example.org>" for n in range(size)]
+    chain = [f"Ann Lee {a} {b}" for a, b in zip(addresses, addresses[1:])]
+    stars = [[f"{hub} {address}" for address in addresses] for hub in [addresses[0], addresses[-1]]]
+    archive = [message(addresses[n], "bo@x", 0, 0) for n in range(0, size, 997)]
+    for lines in [
+        chain, chain[::-1], random.Random(1).sample(chain, len(chain)), [" ".join(addresses)],
+        stars[0], stars[1][::-1],
+    ]:
+        for last_line, everyone in [("", ["1", "2"]), (f"! {addresses[-1]}", ["0", "0"])]:
+            with open("people", "w") as people:
+                people.write("\n".join([*lines, last_line]))
+            before = resource.getrusage(resource.RUSAGE_CHILDREN).ru_utime
+            rows, _ = run(["scan", "-", "--people", "people"], archive)
+            seconds = resource.getrusage(resource.RUSAGE_CHILDREN).ru_utime - before
+            assert [row[1::2] for row in rows if row[0] == "all"] == [everyone], rows
+            # The aim is a second. This leaves room for a slow machine, but not for quadratic work.
+            assert seconds < 3, f"{size} addresses took {seconds:.1f} s, from {lines[0][:70]}"
+
+
+def a_people_file_is_applied_to_a_huge_header():
+    with open("people", "w") as people:
+        people.write("<b> <ann@x>\n! <c>\n")
+    start = SEPARATOR + b"From: ann@x\nReferences: <0@id>\nCc: "
+    pieces = [start, *[b"b,b,b,c," * (MB // 8)] * 12, b"bo@x\n\n"]
+    rows, peak = run(["scan", "-", "--people", "people"], pieces)
+    assert rows[1] == ["2024-01", "1", "1-2", "2", "2-3"], rows
+    assert peak < 4 * 12 * MB + 8 * 6 * MB, f"six million addresses took {peak // MB} MB"
+
+
 # A child's peak memory starts from this script's, so each check gets a fresh copy of the script.
 for check in [
     many_people_take_no_more_memory,
@@ -170,6 +202,8 @@ for check in [
     a_huge_list_of_recipients_is_counted,
     an_author_is_looked_for_in_a_huge_header,
     a_thread_takes_about_a_kilobyte,
+    a_huge_people_file_is_quick,
+    a_people_file_is_applied_to_a_huge_header,
 ]:
     if os.fork() == 0:
         check()

@@ -20,3 +20,8 @@ grep -qF 'missing: no such file or folder' err
 "$PROGRAM" merge february.ull january.ull > merged
 "$PROGRAM" scan "$examples/january.mbox" "$examples/february.mbox" | diff - merged
 grep -Eq '^all +4 +4-5 +4 +4-5$' merged
+
+# A people file can come through a pipe too.
+echo '! <ann@example.org>' | "$PROGRAM" scan "$examples/january.mbox" --people /dev/stdin \
+  --save january.ull 2> err > /dev/null
+grep -q 'left out$' err
