@@ -47,7 +47,14 @@ claim before io.save_with(path, _, _) {
 claim before saved.write(_, _, _) { take_census returned _ }
 claim before report.write(_, _) { take_census returned _ }
 
+// What's saved remembers how it was counted.
+claim before saved.write(_, fingerprint, _) {
+  last take_census returned outcome and outcome.fingerprint == fingerprint
+}
+
 fn read_people(files: [cli.File]) -> Roster {
+  claim if succeeds { io.reader.calls.size == files.size }
+
   var lines = List<people_file.Line>()
   for file in files {
     var number = 0
@@ -88,6 +95,11 @@ fn scan_mailboxes(mailboxes: Inputs, people: Roster) -> Outcome {
 fn merge_files(files: Inputs) -> Outcome {
   claim if succeeds { saved.merge_into.calls.size == files.size }
 
+  // Runs that disagree are never merged, and the merge remembers what they agreed on.
+  claim if succeeds {
+    every saved.merge_into(_, _) returned found { found == result.fingerprint }
+  }
+
   var counted = Census.new(), first: Fingerprint? = none
   for index, file in files {
     var input = io.reader_or_stdin(file.path())
@@ -118,9 +130,15 @@ fn take_census(command: Command) -> Outcome {
   // No failure to open or read an input is passed over.
   claim if succeeds {
     io.reader_or_stdin never failed
+      and io.reader never failed
+      and io.Reader.each_line never failed
+      and people_file.parse_line never failed
       and scan.count_mailbox never failed
       and saved.merge_into never failed
   }
+
+  // No mail is read until the people files have been.
+  claim before io.reader_or_stdin(_) { command is :merge(_) or read_people returned _ }
 
   match command {
     :scan(mailboxes, options) => scan_mailboxes(mailboxes, read_people(options.people))
