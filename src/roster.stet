@@ -101,8 +101,6 @@ fn first_addresses(lines: [Line]) -> Map<Person, Person> {
       firsts.get(named.key_at(done)) == named.key_at(roots[done])
     }
 
-    invariant every person, _ in firsts { named.position(person) is some(at) and at < number }
-
     firsts[named.key_at(number)] = named.key_at(root)
   }
 
@@ -121,11 +119,6 @@ fn join(lines: [Line], named: Set<Person>) -> UnionFind {
 
   var groups = UnionFind.new()
   for at, line in lines {
-    invariant every done in lines[..at] { is_joined(groups, done.addresses, named) }
-    invariant every group: Set<Person> {
-      if is_apart(group, lines) { keeps_apart(groups, group, named) }
-    }
-
     for count, normal in line.addresses {
       invariant every done in lines[..at] { is_joined(groups, done.addresses, named) }
       invariant is_joined(groups, line.addresses[..count], named)
