@@ -694,3 +694,105 @@ test "a people file is saved as it first was, and without its addresses" with sc
       == "6a64b573f654e31f6c40dc6f960b6fd1f909e93f90606212d36bd98546db8e81"
   })
 }
+
+fn ann_to_bo(id: Str, subject: Str) -> Text {
+  dated("15 Jan", id, subject, ["From: ann@x.org", "To: bo@x.org"])
+}
+
+test "a subject that's folded with a tab is shown with a space" with scenarios {
+  messages = [
+    ann_to_bo(
+      "move",
+      "[dev] Proposal: move the nightly builds to the new\n\tserver before the release",
+    ),
+    dated("16 Jan", "r", "Re: [dev] Proposal", [
+      "From: bo@x.org",
+      "To: ann@x.org",
+      "References: <move@id>",
+    ]),
+  ]
+  report = """
+    month       senders        95% range  participants        95% range
+    2024-01           2              2-3             2              2-3
+    all               2              2-3             2              2-3
+
+    thread      senders        95% range  participants        95% range  subject                                   id
+    2024-01-15        2              2-3             2              2-3  [dev] Proposal: move the nightly builds to the new server before the release  <move@id>
+
+    """
+  expect_scan(messages, report, "read 2 messages")
+}
+
+// What's printed for threads that each have one message from Ann to Bo, given their last two cells.
+fn ann_to_bo_report(threads: [Str]) -> Text {
+  """
+    month       senders        95% range  participants        95% range
+    2024-01           1              1-2             2              2-3
+    all               1              1-2             2              2-3
+
+    thread      senders        95% range  participants        95% range  subject                                   id
+
+    """
+    + threads
+      .map(
+        cells => "2024-01-15        1              1-2             2              2-3  {cells}\n"
+      )
+      .join("")
+}
+
+test "each tab in a subject is one space, whether it's folded, typed or encoded" with scenarios {
+  mailbox = [
+    ann_to_bo("a", "Folded\n\ttwice\n\there"),
+    ann_to_bo("b", "Typed\t\ttabs"),
+    ann_to_bo("c", "[dev]\n\t=?utf-8?q?caf=C3=A9?=\n\t=?utf-8?q?_au_lait?="),
+    ann_to_bo("d", "=?utf-8?q?Encoded=09tab?="),
+    ann_to_bo("e", "Folded with\n   spaces"),
+  ].join("").replace("\n", "\r\n")
+  with_tool(() => {
+    expect run_command("scan -", input: mailbox) == CommandResult {
+      stdout: ann_to_bo_report([
+        "Folded twice here                         <a@id>",
+        "Typed  tabs                               <b@id>",
+        "[dev] café au lait                        <c@id>",
+        "Encoded tab                               <d@id>",
+        "Folded with   spaces                      <e@id>",
+      ]),
+      stderr: "census: read 5 messages\n",
+    }
+  })
+}
+
+test "a subject's other control characters are replaced" with scenarios {
+  expect_scan(
+    [ann_to_bo("bad", "=?utf-8?q?one=0Atwo=09three=1B[2Jfour?=")],
+    ann_to_bo_report(["one\u{fffd}two three\u{fffd}[2Jfour                     <bad@id>"]),
+    "read 1 message",
+  )
+}
+
+// A tab sorts before a space, so "plan" only wins the tie while the tab is kept.
+test "a subject is chosen and saved with its tabs, and a merge shows them as spaces"
+    with scenarios {
+  to_bo = "To: bo@x.org\nReferences: <plan@id>"
+  mailbox = dated("15 Jan", "t1", "Release date", ["From: ann@x.org", to_bo])
+    + dated("15 Jan", "t2", "Release\n\tplan", ["From: cy@x.org", to_bo])
+  stdout = """
+    month       senders        95% range  participants        95% range
+    2024-01           2              2-3             3              3-4
+    all               2              2-3             3              3-4
+
+    thread      senders        95% range  participants        95% range  subject                                   id
+    2024-01-15        2              2-3             3              3-4  Release plan                              <plan@id>
+
+    """
+  with_tool(() => {
+    write_file("tie.mbox", mailbox)
+    scanned = run_command("scan tie.mbox --save tie.ull")
+
+    // Earlier versions saved these same bytes, so this is also a merge of an old file.
+    expect codec.hex(sha256.sha256(read_file_bytes("tie.ull") else []))
+      == "a6ac1cf60986e28b4457eac4909195844160ec8e6cd7ff0c0534cecbaf22799d"
+    expect scanned == CommandResult { stdout, stderr: "census: read 2 messages\n" }
+    expect run_command("merge tie.ull") == CommandResult { stdout }
+  })
+}
