@@ -1,11 +1,13 @@
 // These tests run the real main on a simulated machine.
 import codec
 import sha256
+import unicode
 import server/scenarios {
   CommandResult, check_all_or_nothing, check_concurrent, read_file, read_file_bytes, run_command,
   start_command, write_file,
 }
 import ./directories { Directory }
+import ./header
 import ./samples { Sample, Samples, Topic, Who, mailbox_of }
 
 const january: Str = embed "../examples/january.mbox"
@@ -794,5 +796,63 @@ test "a subject is chosen and saved with its tabs, and a merge shows them as spa
       == "a6ac1cf60986e28b4457eac4909195844160ec8e6cd7ff0c0534cecbaf22799d"
     expect scanned == CommandResult { stdout, stderr: "census: read 2 messages\n" }
     expect run_command("merge tie.ull") == CommandResult { stdout }
+  })
+}
+
+table Word | written: Str              | shown: Str | is_encoded: Bool {
+  plain    | "[dev]"                   | "[dev]"    | false
+  like_key | "Re:"                     | "Re:"      | false
+  wide     | "日本"                    | "日本"     | false
+  latin_1  | "=?iso-8859-1?q?caf=E9?=" | "café"     | true
+  with_tab | "=?utf-8?q?a=09b?="       | "a b"      | true
+  base64   | "=?utf-8?b?YwkJZA==?="    | "c  d"     | true
+}
+
+table Gap       | written: Str | columns: Int {
+  space         | " "          | 1
+  tab           | "\t"         | 1
+  fold          | "\n "        | 1
+  tab_fold      | "\n\t"       | 1
+  deep_fold     | "\n\t\t "    | 3
+  late_fold     | " \t\n\t"    | 3
+  fold_and_fold | "\n\t\n\t"   | 2
+}
+
+// Each word has a gap before it. With no more than these, a subject isn't cut short.
+type Words = List<(Gap, Word)> where it.size <= 20
+
+data Subject { words: Words }
+
+fn Subject.written(self) -> Text {
+  @words.map(((gap, word)) => gap.written + word.written).join("")
+}
+
+fn Subject.shown(self) -> Text {
+  var shown = ""
+  for index, (gap, word) in @words {
+    // RFC 2047 drops the gap between two encoded words.
+    if index > 0 and not (word.is_encoded and @words[index - 1].1.is_encoded) {
+      shown.add(" ".repeat(gap.columns))
+    }
+
+    shown.add(word.shown)
+  }
+
+  shown
+}
+
+test "ordinary text is readable after scan and merge, however it's folded" (
+  subject: Subject,
+  has_crlf: Bool,
+  has_long_header: Bool,
+) with scenarios {
+  filler = "x".repeat(if has_long_header { header.max_piece_bytes } else { 1 })
+  mailbox =
+    dated("15 Jan", "a", subject.written(), ["From: ann@x.org", "To: bo@x.org", "X: {filler}"])
+  stdout = ann_to_bo_report(["{unicode.pad_end(subject.shown(), 40)}  <a@id>"])
+  with_tool(() => {
+    write_file("a", if has_crlf { mailbox.replace("\n", "\r\n") } else { mailbox })
+    expect run_command("scan a --save a.ull").stdout == stdout
+    expect run_command("merge a.ull").stdout == stdout
   })
 }

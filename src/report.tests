@@ -40,3 +40,22 @@ test "a subject or an ID can't add a line, or control the terminal" {
   report = report_of(counted)
   expect report.lines().size == 6 and not report.has('\u{1b}')
 }
+
+// Control characters, the line and paragraph separators, and marks that change the direction.
+fn is_control(c: Char) -> Bool {
+  Int(c) is 0..=0x1f | 0x7f..=0x9f | 0x61c | 0x200e | 0x200f | 0x2028..=0x202e | 0x2066..=0x2069
+}
+
+test "only control characters are replaced, and a tab in a subject is a space" {
+  for code in 0..0x3000 {
+    c = Char.of(u32(code)) else panic("the surrogates come later")
+    var counted = Census.new()
+    label = "a{c}{c}b"
+    counted.add(Mail { senders: [], recipients: [], sent_at: none, thread: label, subject: label })
+
+    id = if is_control(c) { "a\u{fffd}\u{fffd}b" } else { label }
+    subject = if c == '\t' { "a  b" } else { id }
+    lines = report_of(counted).lines().map(line => copy line)
+    expect lines.size == 6 and lines[5].ends_with("  {unicode.pad_end(subject, 40)}  <{id}>")
+  }
+}
