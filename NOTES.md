@@ -24,6 +24,9 @@
    middle of a line is never counted without a warning, but other damage to a mailbox may go unseen.
 8. Being in Cc makes someone a sender only when the list's From gives their name.
 9. A message whose author is known to be hidden is never counted without a warning.
+10. A subject of ordinary text is readable in the report, however it was folded, after `scan` and
+    after `merge`.
+11. No subject or ID can add a line to the report, or control the terminal.
 
 ## Other rules that a user would notice
 - A participant is anyone who wrote a message or was sent one. Senders are also counted by
@@ -87,6 +90,8 @@
 - Content-Length is ignored. So in a mailbox whose bodies aren't quoted, as Mutt's and Dovecot's
   aren't, a body line that looks just like a separator begins a new message. A patch that's pasted
   in with its `From ` line counts as mail, with its own sender and month.
+- Of a thread's earliest messages, the one whose subject comes first in byte order gives the
+  subject. There a tab is still a tab, and so comes before a space.
 - Subjects are cut to 200 bytes. So are thread IDs, which then end in `#` and a hash.
 - Only the first 64 KB of a Date, Subject, List-Post or ID field is read, so an ID that ends after
   that isn't found.

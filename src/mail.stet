@@ -155,7 +155,7 @@ fn name_before_via(headers: Header, list: Person?) -> Text? {
 fn plain_name(mailbox: mime.Mailbox) -> Text { untabbed(mailbox.name).replace("\"", "") }
 
 // Folding a line can leave a tab where there was a space.
-fn untabbed(text: Str) -> Text { text.replace("\t", " ") }
+pub fn untabbed(text: Str) -> Text { text.replace("\t", " ") }
 
 fn date(headers: Header) -> Moment? {
   value = try headers.get("date")

@@ -5,6 +5,7 @@ import time
 import unicode
 import ./census { Census, Tally }
 import ./estimate { Estimate }
+import ./mail
 
 const headings = "  senders        95% range  participants        95% range"
 
@@ -25,10 +26,13 @@ pub fn write<E>(counted: Census, add: fn([u8]) fails E) {
   for (id, counts) in largest_first(counted) {
     opening = counted.threads[id].opening
     began = opening.sent_at.map(moment => "{time.date(moment)}") else "undated"
-    subject = unicode.pad_end(printf.replace_control_chars(opening.subject), subject_width)
+    subject = unicode.pad_end(shown_subject(opening.subject), subject_width)
     add("{row(began, counts)}  {subject}  <{printf.replace_control_chars(id)}>\n")
   }
 }
+
+// Tabs are kept until now, since they're in saved files and can decide a tie between subjects.
+fn shown_subject(subject: Str) -> Text { printf.replace_control_chars(mail.untabbed(subject)) }
 
 fn largest_first(counted: Census) -> List<(Str, Counts)> {
   var rows = List<(Str, Counts)>()
