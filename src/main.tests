@@ -856,3 +856,46 @@ test "ordinary text is readable after scan and merge, however it's folded" (
     expect run_command("merge a.ull").stdout == stdout
   })
 }
+
+// Ann writes from two addresses, and then a robot writes.
+fn scan_with_people_file(name: Str, contents: [u8]) -> CommandResult {
+  write_file(
+    "jan.mbox",
+    [
+      dated("15 Jan", "p", "Plan", ["From: ann@x.org", "To: bo@x.org"]),
+      dated("16 Jan", "p2", "Re: Plan", [
+        "From: alee@old.example",
+        "To: bo@x.org",
+        "References: <p@id>",
+      ]),
+      dated("17 Jan", "p3", "Build failed", ["From: ci@x.org", "To: cy@x.org"]),
+    ].join(""),
+  )
+  write_file(name, contents)
+  run_command("scan jan.mbox --people {name}")
+}
+
+const lone_cr = "a CR that isn't at the end of the line"
+
+test "a people file whose lines end in CR alone is refused" with scenarios {
+  with_tool(() => {
+    expect scan_with_people_file(
+      "mac.txt",
+      "<ann@x.org> <alee@old.example>\r<bo@x.org> <bo@old.example>\r",
+    ) == refusal("mac.txt: line 1: {lone_cr}")
+    expect scan_with_people_file(
+      "mixed.txt",
+      "<ann@x.org> <alee@old.example>\r\n# Robots\r! <ci@x.org>\r",
+    ) == refusal("mixed.txt: line 2: {lone_cr}")
+  })
+}
+
+test "a line of a people file may end in a CR, even the last" with scenarios {
+  file = "# Who is who\r\n<ann@x.org> <alee@old.example>\r\n\r\n! <ci@x.org>\r"
+  with_tool(() => {
+    expect scan_with_people_file("dos.txt", file) == CommandResult {
+      stdout: ann_to_bo_report(["Plan                                      <p@id>"]),
+      stderr: "census: read 3 messages, 1 left out\n",
+    }
+  })
+}
