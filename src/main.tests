@@ -899,3 +899,62 @@ test "a line of a people file may end in a CR, even the last" with scenarios {
     }
   })
 }
+
+type Scrap = cr | alias | robot | comment | blank | unclosed | not_utf8 | byte_order_mark
+
+fn Scrap.bytes(self) -> List<u8> {
+  match self {
+    :cr => ['\r']
+    :alias => copy "<ann@x.org> <alee@old.example>".bytes
+    :robot => copy "! <ci@x.org>".bytes
+    :comment => ['#']
+    :blank => [' ']
+    :unclosed => ['<']
+    :not_utf8 => [0xf6]
+    :byte_order_mark => copy "\u{feff}".bytes
+  }
+}
+
+type Scraps = List<Scrap> where it.size <= 4
+
+type ScrapLines = List<Scraps> where it.size <= 4
+
+fn scan_with_lines(lines: [Scraps]) -> CommandResult {
+  file = lines.map(line => line.flat_map(scrap => scrap.bytes())).join("\n")
+  scan_with_people_file("people", file)
+}
+
+test "a CR at the end of a line changes nothing, and any other is refused" (lines: ScrapLines)
+    with scenarios {
+  first_bad = lines.find_where(line => line.find(:cr) is some(at) and at < line.size - 1)
+  good = lines[..first_bad else lines.size]
+  with_tool(() => {
+    // Only the first bad line is reported, and one of these may be bad in another way.
+    without_crs = scan_with_lines(good.map(line => line.filter(scrap => scrap is not :cr)))
+    expect scan_with_lines(lines)
+      == if first_bad is some(index) and without_crs.exit_code == 0 {
+        refusal("people: line {index + 1}: {lone_cr}")
+      } else {
+        without_crs
+      }
+  })
+}
+
+test "only a line's last CR is part of its ending" with scenarios {
+  line = each("", "# Robots", "<ann@x.org>", "<ann@x.org")
+  with_tool(() => {
+    for ending in ["\r\r", "\r\r\n", "\r \n"] {
+      expect scan_with_people_file("people", "\r\n{line}{ending}")
+        == refusal("people: line 2: {lone_cr}")
+    }
+
+    expect scan_with_people_file("people", "{line}\n\r") == scan_with_people_file("people", line)
+  })
+}
+
+test "a byte-order mark is only dropped at the start of a people file" with scenarios {
+  with_tool(() => {
+    expect scan_with_people_file("people", "\u{feff}\r\n\u{feff}\r\n")
+      == refusal("people: line 2: no address in angle brackets")
+  })
+}
