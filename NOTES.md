@@ -1,9 +1,7 @@
 # Notes
 
 ## Open questions about the spec
-1. **Should a lone CR in a people file be refused?** It isn't a line end, and isn't among the
-   reasons to refuse a line, so we ignore it like any other word. A file whose lines all end in a
-   lone CR is then one line, and its addresses up to the first comment are one person.
+None.
 
 ## Rules that must always hold
 1. Nobody is counted twice because of a plus-tag, or because of case, which is folded a letter at a
@@ -67,6 +65,9 @@
   before the next `<` or the line's end, or bytes that aren't UTF-8, even in its comment. A line
   with only spaces, tabs or a comment is skipped, whatever bytes the comment has. Only the first bad
   line is reported.
+- Only LF ends a line of a people file. A line is refused if it has a CR anywhere but at its very
+  end, even in a comment, and even if it would otherwise be skipped. That reason comes before any
+  other. The last line may end in a CR with no LF after it.
 - A byte-order mark at the start of a people file is dropped. `--people -` is a wrong command line.
 - Joined addresses are counted as whichever of their normal forms comes first in byte order. Any
   address that's joined to a robot is a robot.

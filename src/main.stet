@@ -57,12 +57,17 @@ fn read_people(files: [cli.File]) -> Roster {
 
   var lines = List<people_file.Line>()
   for file in files {
-    var number = 0
-    io.reader(file.path()).each_line(line => {
+    var input = io.reader(file.path()), number = 0
+
+    // `each_line` drops a CR before an LF, so a line that ends in two would seem to end in one.
+    while input.read_until('\n') is some(written) {
       number += 1
-      if people_file.parse_line(line) is some(parsed) { lines.push(parsed) }
-    }) catch people_file.Problem(problem) {
-      fail Failure { message: "{file.text()}: line {number}: {problem.message}" }
+      line = if number == 1 { written.strip_prefix("\u{feff}") else written } else { written[..] }
+      parsed = people_file.parse_line(line) catch problem {
+        fail Failure { message: "{file.text()}: line {number}: {problem.message}" }
+      }
+
+      lines.push(parsed else continue)
     }
   }
 
@@ -131,7 +136,7 @@ fn take_census(command: Command) -> Outcome {
   claim if succeeds {
     io.reader_or_stdin never failed
       and io.reader never failed
-      and io.Reader.each_line never failed
+      and io.Reader.read_until never failed
       and people_file.parse_line never failed
       and scan.count_mailbox never failed
       and saved.merge_into never failed

@@ -9,6 +9,7 @@ import ./header
 pub data Line { addresses: List<Text>, names_robots: Bool } where addresses.size > 0
 
 pub table Problem | message: Str {
+  lone_cr         | "a CR that isn't at the end of the line"
   no_address      | "no address in angle brackets"
   empty_address   | "an address is empty"
   unclosed        | "a < isn't closed"
@@ -18,8 +19,14 @@ pub table Problem | message: Str {
 const blanks = ascii_set(" \t")
 const address_or_comment = ascii_set("<#")
 
-// Takes a line without its ending, and returns none if it's to be skipped.
-pub fn parse_line(line: [u8]) -> Line? {
+// Takes a line without its LF, and returns none if it's to be skipped.
+pub fn parse_line(written: [u8]) -> Line? {
+  // A CR before the line's last byte is always the reason that's given, and no other CR is.
+  claim (fails :lone_cr) == any at in 0..written.size - 1 { written[at] == '\r' }
+
+  line = written.strip_suffix("\r") else written
+  if line.has('\r') { fail Problem.lone_cr }
+
   first = try line.get(line.skip(0, blanks))
   if first == '#' { return none }
 
