@@ -1,7 +1,13 @@
 # Notes
 
 ## Open questions about the spec
-None.
+- Is it right that `--csv FILE` refuses some files? It was asked to replace FILE if it's there, but
+  rule 7 outranks that: `scan --csv *.mbox` would destroy the first mailbox. So it refuses mail,
+  compressed files and people files, as set out below, and replaces any other file. It can only go
+  by how a file begins, so an archive in another format is still replaced. Replacing only an earlier
+  CSV would close that gap, but might refuse one that a spreadsheet has saved again.
+- Should `--csv` refuse saved registers too? Rule 7 doesn't name them. It does for now, since
+  `merge --csv *.ull` would destroy the first file, and print counts that lack it.
 
 ## Rules that must always hold
 1. Nobody is counted twice because of a plus-tag, or because of case, which is folded a letter at a
@@ -24,7 +30,9 @@ None.
 9. A message whose author is known to be hidden is never counted without a warning.
 10. A subject of ordinary text is readable in the report, however it was folded, after `scan` and
     after `merge`.
-11. No subject or ID can add a line to the report, or control the terminal.
+11. No subject or ID can add a line to the report, or control the terminal. Nor can one add a row or
+    a column to the CSV.
+12. The CSV has the same rows and numbers as the report.
 
 ## Other rules that a user would notice
 - A participant is anyone who wrote a message or was sent one. Senders are also counted by
@@ -102,6 +110,16 @@ None.
 - If any input can't be read, no counts are printed and nothing is saved.
 - `--save` replaces only an empty file or saved registers, and never a file that's named as an
   input or with `--people`.
+- `--csv` never replaces a file that's named as an input, with `--people` or with `--save`. Nor does
+  it replace one whose first 64 KB show it to be:
+  - a mailbox, which begins with `From `, after any byte-order mark and blank space;
+  - a people file, whose first line that isn't skipped is good as far as its first `>`;
+  - saved registers;
+  - compressed by gzip, bzip2, xz, zstd or zip, since it may hold mail.
+- A CSV file that's refused, or whose folder can't be written, is reported before any input is read,
+  so there's no summary and nothing is saved. FILE can't be a pipe or a terminal.
+- With both `--save` and `--csv FILE`, the registers are saved first. If that fails, FILE is left as
+  it was. If only FILE then fails, as on a full disk, the registers stay saved.
 - A saved file holds thread IDs and subjects as they were written. Senders and recipients are only
   in its registers. Of the people files it holds only a digest, with which someone who has guessed
   all of their aliases and robots could confirm the guess.
