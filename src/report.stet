@@ -13,21 +13,43 @@ const subject_width = 40
 
 type Counts { senders: Estimate, participants: Estimate }
 
+type Kind = month | all | thread
+
+// The text is as it's shown. `all` has no date, and only a thread has a subject and an ID.
+type Row { kind: Kind, date: Text = "", counts: Counts, subject: Text = "", id: Text = "" }
+
 pub fn write<E>(counted: Census, add: fn([u8]) fails E) {
   add("month     {headings}\n")
+  each_row(counted, row => match row.kind {
+    :month => add("{columns(row.date, row.counts)}\n")
+    :all => {
+      add("{columns("all", row.counts)}\n")
+      add("\nthread    {headings}  {"subject".pad_end(subject_width)}  id\n")
+    }
+    :thread => {
+      subject = unicode.pad_end(row.subject, subject_width)
+      add("{columns(row.date, row.counts)}  {subject}  {row.id}\n")
+    }
+  })
+}
+
+fn each_row<E>(counted: Census, visit: fn(Row) fails E) {
   for month in counted.sorted_months() {
-    name = month.map(known => "{known}") else "undated"
-    add("{row(name, Counts.of(counted.months[month]))}\n")
+    date = month.map(known => "{known}") else "undated"
+    visit(Row { kind: :month, date, counts: Counts.of(counted.months[month]) })
   }
 
-  add("{row("all", Counts.of(counted.all_months()))}\n")
+  visit(Row { kind: :all, counts: Counts.of(counted.all_months()) })
 
-  add("\nthread    {headings}  {"subject".pad_end(subject_width)}  id\n")
   for (id, counts) in largest_first(counted) {
     opening = counted.threads[id].opening
-    began = opening.sent_at.map(moment => "{time.date(moment)}") else "undated"
-    subject = unicode.pad_end(shown_subject(opening.subject), subject_width)
-    add("{row(began, counts)}  {subject}  <{printf.replace_control_chars(id)}>\n")
+    visit(Row {
+      kind: :thread,
+      date: opening.sent_at.map(moment => "{time.date(moment)}") else "undated",
+      counts,
+      subject: shown_subject(opening.subject),
+      id: "<{printf.replace_control_chars(id)}>",
+    })
   }
 }
 
@@ -48,7 +70,7 @@ fn Counts.of<size>(tally: Tally<size>) -> Counts {
   }
 }
 
-fn row(name: Str, counts: Counts) -> Text {
+fn columns(name: Str, counts: Counts) -> Text {
   "{name.pad_end(10)} {cells(counts.senders, 8)} {cells(counts.participants, 13)}"
 }
 
