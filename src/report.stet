@@ -1,5 +1,5 @@
-// Lays out a census as two tables. They're written a line at a time, since there may be millions of
-// threads, so the columns have fixed widths.
+// Lays out a census as two tables, or as CSV. They're written a line at a time, since there may be
+// millions of threads, so the tables' columns have fixed widths.
 import printf
 import time
 import unicode
@@ -8,6 +8,8 @@ import ./estimate { Estimate }
 import ./mail
 
 const headings = "  senders        95% range  participants        95% range"
+
+const csv_headings = "kind,date,senders,senders_low,senders_high,participants,participants_low,participants_high,subject,id"
 
 const subject_width = 40
 
@@ -30,6 +32,15 @@ pub fn write<E>(counted: Census, add: fn([u8]) fails E) {
       subject = unicode.pad_end(row.subject, subject_width)
       add("{columns(row.date, row.counts)}  {subject}  {row.id}\n")
     }
+  })
+}
+
+pub fn write_csv<E>(counted: Census, add: fn([u8]) fails E) {
+  add("{csv_headings}\n")
+  each_row(counted, row => {
+    numbers = "{csv_numbers(row.counts.senders)},{csv_numbers(row.counts.participants)}"
+    labels = "{csv_field(without_formula(row.subject))},{csv_field(row.id)}"
+    add("{row.kind.name},{row.date},{numbers},{labels}\n")
   })
 }
 
@@ -76,4 +87,19 @@ fn columns(name: Str, counts: Counts) -> Text {
 
 fn cells(people: Estimate, width: Int) -> Text {
   "{"{people.count}".pad_start(width)} {"{people.low}-{people.high}".pad_start(16)}"
+}
+
+fn csv_numbers(people: Estimate) -> Text { "{people.count},{people.low},{people.high}" }
+
+// A spreadsheet would run a cell that begins with one of these.
+fn without_formula(subject: Str) -> Text {
+  if subject.get(0) is some('=' | '+' | '-' | '@') { "'{subject}" } else { subject }
+}
+
+// The csv library would also quote a field that begins with a byte-order mark.
+fn csv_field(shown: Str) -> Text {
+  if not shown.has(',') and not shown.has('"') { return shown }
+
+  doubled = shown.replace("\"", "\"\"")
+  "\"{doubled}\""
 }
