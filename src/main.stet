@@ -5,6 +5,7 @@ import system
 import extra/mbox
 import ./census { Census }
 import ./people_file
+import ./protected
 import ./report
 import ./roster { Fingerprint, Roster }
 import ./saved
@@ -12,11 +13,14 @@ import ./scan
 
 // Estimates how many people wrote, and took part, in each month and thread of a mail archive.
 data Options {
-  save: cli.File?,  // also save the registers in this file, for a later merge
+  save: cli.File?,       // also save the registers in this file, for a later merge
+  csv: cli.FileOrDash?,  // also write the counts to this file as CSV, or - to print only that
   command: Command,
 }
 
-Options is cli.Cli { save as "--save FILE", command as "COMMAND" }
+Options is cli.Cli {
+  save as "--save FILE", csv as "--csv FILE", command as "COMMAND"
+}
 
 type Command =
   | scan(mailboxes: Inputs, ScanOptions)  // read mbox files, or - for standard input
@@ -36,11 +40,12 @@ type Outcome { counted: Census, fingerprint: Fingerprint? }
 // Why the run stopped, in words for the user.
 type Failure { message: Text }
 
-// The program has one way to change a file, and only uses it on a path that has passed the check.
+// The program has one way to change a file, and only uses it on a path that has passed a check.
 claim never uses files except [files.read, io.save_with]
 
 claim before io.save_with(path, _, _) {
-  last check_replaceable(out, _) returned _ and out.path() == path
+  (last check_replaceable(out, _) returned _ and out.path() == path)
+    or (last check_csv_replaceable(out, _) returned _ and out.path() == path)
 }
 
 // Nothing is saved or printed unless the whole count has succeeded.
@@ -158,6 +163,10 @@ fn named_inputs(command: Command) -> List<cli.File> {
   }
 }
 
+fn is_input(out: cli.File, command: Command) -> Bool {
+  named_inputs(command).any(input => io.is_same_file(input.path(), out.path()))
+}
+
 // Only saved registers or an empty file may be replaced. Otherwise `scan --save *.mbox` would
 // destroy the first mailbox.
 fn check_replaceable(out: cli.File, command: Command) {
@@ -178,7 +187,7 @@ fn check_replaceable(out: cli.File, command: Command) {
   existing = io.stat(out.path()) else return
 
   // Two merges that both added to one running total could lose each other's work.
-  if named_inputs(command).any(input => io.is_same_file(input.path(), out.path())) {
+  if is_input(out, command) {
     fail Failure { message: "{out.text()}: --save can't replace one of the inputs" }
   }
 
@@ -189,7 +198,31 @@ fn check_replaceable(out: cli.File, command: Command) {
   }
 }
 
-fn run(options: Options) {
+// Any other file may be replaced, but `scan --csv *.mbox` mustn't destroy the first mailbox.
+fn check_csv_replaceable(out: cli.File, options: Options) {
+  if is_input(out, options.command) {
+    fail Failure { message: "{out.text()}: --csv can't replace one of the inputs" }
+  }
+
+  // Unlike `is_same_file`, this compares files that aren't there yet.
+  if options.save is some(registers) and io.is_within(out.path(), registers.path()) {
+    fail Failure { message: "{out.text()}: --csv and --save can't share a file" }
+  }
+
+  // Opening a pipe would wait for its writer. The save refuses one.
+  if io.stat(out.path())?.kind != :file { return }
+
+  var existing = io.reader(out.path())
+  if protected.kind_of(read_up_to(edit existing, protected.start_bytes)) is some(kind) {
+    fail Failure { message: "{out.text()}: --csv won't replace what looks like {kind.description}" }
+  }
+}
+
+fn count_and_save(options: Options) -> Census {
+  claim before io.save_with(path, _, _) {
+    last check_replaceable(out, _) returned _ and out.path() == path
+  }
+
   // The check is made again once the count is written, just before the file is replaced.
   claim if succeeds {
     after saved.write returned _ { check_replaceable returned _ }
@@ -210,8 +243,37 @@ fn run(options: Options) {
     counted = take_census(options.command).counted
   }
 
+  counted
+}
+
+fn count_into_csv(out: cli.File, options: Options) -> Census {
+  check_csv_replaceable(out, options)
+
+  // As with --save, the count is made inside the save, and the check is made again after it.
+  var counted = Census.new()
+  io.save_with(out.path(), add => {
+    counted = count_and_save(options)
+    report.write_csv(counted, add)
+    check_csv_replaceable(out, options)
+  })
+
+  counted
+}
+
+fn run(options: Options) {
+  csv_file = options.csv?.file()
+  counted = if csv_file is some(out) {
+    count_into_csv(out, options)
+  } else {
+    count_and_save(options)
+  }
+
   // This comes last, since `| head` ends the program.
-  io.with_stdout(add => report.write(counted, add))
+  if options.csv is not none and csv_file is none {
+    io.with_stdout(add => report.write_csv(counted, add))
+  } else {
+    io.with_stdout(add => report.write(counted, add))
+  }
 }
 
 fn main() -> u8 {

@@ -958,3 +958,186 @@ test "a byte-order mark is only dropped at the start of a people file" with scen
       == refusal("people: line 2: no address in angle brackets")
   })
 }
+
+const csv_headings = "kind,date,senders,senders_low,senders_high,participants,participants_low,participants_high,subject,id"
+
+fn with_two_months(scene: fn()) {
+  reply = "References: <plan@id>"
+  with_tool(() => {
+    write_file(
+      "jan.mbox",
+      [
+        dated("15 Jan", "plan", "Release plan", ["From: ann@x.org", "To: bo@x.org"]),
+        dated("16 Jan", "p2", "Re: Release plan", [
+          "From: bo@x.org",
+          "To: ann@x.org, cy@x.org",
+          reply,
+        ]),
+        dated("22 Jan", "typo", "Typo in the manual", ["From: cy@x.org", "To: ann@x.org"]),
+      ].join(""),
+    )
+    write_file(
+      "feb.mbox",
+      [
+        dated("2 Feb", "p3", "Re: Release plan", ["From: alee@old.example", "To: di@x.org", reply]),
+        dated("3 Feb", "build", "Build failed", ["From: ci@x.org", "To: bo@x.org"]),
+      ].join(""),
+    )
+    write_file("people.txt", "<ann@x.org> <alee@old.example>\n! <ci@x.org>\n")
+    scene()
+  })
+}
+
+test "--csv - prints the CSV in place of the report" with scenarios {
+  expected = CommandResult {
+    stdout: """
+      {csv_headings}
+      month,2024-01,3,3,4,3,3,4,,
+      month,2024-02,2,2,3,4,4,5,,
+      all,,5,5,6,6,6,7,,
+      thread,2024-01-15,3,3,4,5,5,6,Release plan,<plan@id>
+      thread,2024-02-03,1,1,2,2,2,3,Build failed,<build@id>
+      thread,2024-01-22,1,1,2,2,2,3,Typo in the manual,<typo@id>
+
+      """,
+    stderr: "census: read 5 messages\n",
+  }
+
+  with_two_months(() => {
+    expect run_command("scan jan.mbox feb.mbox --csv -") == expected
+    expect run_command("scan jan.mbox feb.mbox --csv - --save a") == expected
+    expect run_command("merge a --csv -") == CommandResult { stdout: expected.stdout }
+
+    write_file("empty.mbox", "")
+    expect run_command("scan empty.mbox --csv -").stdout == "{csv_headings}\nall,,0,0,0,0,0,0,,\n"
+  })
+}
+
+test "the CSV quotes commas and quotes, and disarms formulas" with scenarios {
+  mailbox = [
+    ann_to_bo("a", `Yes, the "new" server`),
+    ann_to_bo("b", "=1+1"),
+    ann_to_bo("c", "+1, ship it"),
+    ann_to_bo("d", "-Wall is noisy"),
+    ann_to_bo("e", "@ann: a=b; c"),
+    ann_to_bo("f", "=?utf-8?q?caf=C3=A9=0Aau?=\n\tlait"),
+    ann_to_bo("g", "").replace("Subject: \n", ""),
+    ann_to_bo("h,1", "It's a comma"),
+    "From a@b Mon Feb 31 10:00:00 2024\nFrom: ann@x.org\nTo: bo@x.org\n",
+    "Message-ID: <i@id>\nSubject: No date\n\nHello\n\n",
+  ].join("")
+  stdout = """
+    {csv_headings}
+    month,2024-01,1,1,2,2,2,3,,
+    month,undated,1,1,2,2,2,3,,
+    all,,1,1,2,2,2,3,,
+    thread,2024-01-15,1,1,2,2,2,3,"Yes, the ""new"" server",<a@id>
+    thread,2024-01-15,1,1,2,2,2,3,'=1+1,<b@id>
+    thread,2024-01-15,1,1,2,2,2,3,"'+1, ship it",<c@id>
+    thread,2024-01-15,1,1,2,2,2,3,'-Wall is noisy,<d@id>
+    thread,2024-01-15,1,1,2,2,2,3,'@ann: a=b; c,<e@id>
+    thread,2024-01-15,1,1,2,2,2,3,café\u{fffd}au lait,<f@id>
+    thread,2024-01-15,1,1,2,2,2,3,,<g@id>
+    thread,2024-01-15,1,1,2,2,2,3,It's a comma,"<h,1@id>"
+    thread,undated,1,1,2,2,2,3,No date,<i@id>
+
+    """
+  with_tool(() => {
+    expect run_command("scan - --csv -", input: mailbox)
+      == CommandResult { stdout, stderr: "census: read 9 messages, 1 with no date\n" }
+  })
+}
+
+test "--csv FILE is written beside the report, --people and --save" with scenarios {
+  stdout = """
+    month       senders        95% range  participants        95% range
+    2024-01           3              3-4             3              3-4
+    2024-02           1              1-2             2              2-3
+    all               3              3-4             4              4-5
+
+    thread      senders        95% range  participants        95% range  subject                                   id
+    2024-01-15        2              2-3             4              4-5  Release plan                              <plan@id>
+    2024-01-22        1              1-2             2              2-3  Typo in the manual                        <typo@id>
+
+    """
+  counts = """
+    {csv_headings}
+    month,2024-01,3,3,4,3,3,4,,
+    month,2024-02,1,1,2,2,2,3,,
+    all,,3,3,4,4,4,5,,
+    thread,2024-01-15,2,2,3,4,4,5,Release plan,<plan@id>
+    thread,2024-01-22,1,1,2,2,2,3,Typo in the manual,<typo@id>
+
+    """
+  with_two_months(() => {
+    expect run_command(
+      "scan jan.mbox feb.mbox --people people.txt --save both.ull --csv counts.csv"
+    ) == CommandResult { stdout, stderr: "census: read 5 messages, 1 left out\n" }
+    expect read_file("counts.csv") == counts
+    expect run_command("merge both.ull --csv counts.csv") == CommandResult { stdout }
+    expect read_file("counts.csv") == counts
+    expect run_command("merge both.ull --csv -") == CommandResult { stdout: counts }
+  })
+}
+
+test "--csv replaces a file that's already there" with scenarios {
+  before = each("", "old counts\n".repeat(10_000), "\u{feff}kind;id\r\nthread;<a@id>\r\n")
+  with_tool(() => {
+    write_file("a", before)
+    for mailbox in ["january.mbox", "february.mbox"] {
+      expect run_command("scan {mailbox} --csv a") == run_command("scan {mailbox}")
+      expect read_file("a") == run_command("scan {mailbox} --csv -").stdout
+    }
+  })
+}
+
+test "no CSV is printed or written unless every input can be read" with scenarios {
+  out = each("-", "old.csv", "new.csv")
+  with_two_months(() => {
+    write_file("old.csv", "old counts\n")
+    write_file("notes.txt", "Not mail\n")
+    for (command, message) in [
+      ("scan jan.mbox notes.txt", "notes.txt: not an mbox file"),
+      ("scan jan.mbox missing --save a", "missing: no such file or folder"),
+      ("scan jan.mbox --people notes.txt", "notes.txt: line 1: no address in angle brackets"),
+      ("merge jan.mbox", "jan.mbox: not a file of saved registers"),
+      ("scan jan.mbox --save nowhere/a", "nowhere/a: no such file or folder"),
+    ] {
+      expect run_command("{command} --csv {out}") == refusal(message)
+      expect read_file("old.csv") == "old counts\n" and read_file("new.csv") is none
+    }
+  })
+}
+
+test "a CSV that can't be written is reported before any mail is read" with scenarios {
+  with_two_months(() => {
+    expect run_command("scan jan.mbox {each("", "--save a")} --csv nowhere/counts.csv")
+      == refusal("nowhere/counts.csv: no such file or folder")
+    expect read_file_bytes("a") is none
+  })
+}
+
+test "--csv never replaces mail, people or registers, even if they aren't inputs" with scenarios {
+  with_two_months(() => {
+    _ = run_command("scan jan.mbox --save a.ull")
+    write_file("empty", "")
+    write_file("old.gz", [0x1f, 0x8b, 8, 0])
+    input = "can't replace one of the inputs"
+    for (command, out, reason) in [
+      ("scan jan.mbox", "./jan.mbox", input),
+      ("scan jan.mbox empty", "empty", input),
+      ("scan jan.mbox --people empty", "empty", input),
+      ("merge a.ull", "a.ull", input),
+      ("scan feb.mbox", "jan.mbox", "won't replace what looks like a mailbox"),
+      ("scan jan.mbox", "people.txt", "won't replace what looks like a people file"),
+      ("scan jan.mbox", "a.ull", "won't replace what looks like saved registers"),
+      ("scan -", "old.gz", "won't replace what looks like a compressed file"),
+      ("scan jan.mbox --save empty", "empty", "and --save can't share a file"),
+      ("scan jan.mbox --save new", "./new", "and --save can't share a file"),
+    ] {
+      before = read_file_bytes(out.trim_prefix("./"))
+      expect run_command("{command} --csv {out}") == refusal("{out}: --csv {reason}")
+      expect read_file_bytes(out.trim_prefix("./")) == before
+    }
+  })
+}
