@@ -1141,3 +1141,51 @@ test "--csv never replaces mail, people or registers, even if they aren't inputs
     }
   })
 }
+
+test "--csv doesn't replace an archive that arrives during the scan" with scenarios {
+  with_tool(() => {
+    process = start_command("scan - --csv a")
+    process.type_text(january)
+    scenarios.wait(1s)
+    write_file("a", january)
+    process.close_input()
+    expect process.wait_for_exit(1m) == 1 and process.stdout() == ""
+    expect read_file("a") == january
+  })
+}
+
+test "on a full disk, the CSV is left as it was and no counts are printed" with scenarios {
+  with_tool(() => {
+    write_file("a.csv", "old counts\n")
+    scenarios.main_host().edit_disk(disk => { disk.free_bytes = 20 })
+    expect run_command("scan january.mbox --csv a.csv") == CommandResult {
+      exit_code: 1,
+      stderr: "census: read 4 messages\ncensus: a.csv: the disk is full\n",
+    }
+
+    expect read_file("a.csv") == "old counts\n"
+  })
+}
+
+test "the CSV is written even if nobody reads the report" with scenarios {
+  with_tool(() => {
+    process = start_command("scan january.mbox --csv a")
+    process.close_output()
+    expect process.wait_for_exit(1m) == 141
+    expect read_file("a") == run_command("scan january.mbox --csv -").stdout
+  })
+}
+
+test "whatever fails, the CSV is the old one or the new one" with scenarios {
+  with_tool(() => {
+    _ = run_command("scan january.mbox --csv a")
+    check_all_or_nothing("scan february.mbox --csv a")
+  })
+}
+
+test "two runs that share a CSV act as if one ran after the other" with scenarios {
+  with_tool(() => {
+    _ = run_command("scan january.mbox --csv a")
+    check_concurrent("scan january.mbox february.mbox --csv a", "scan february.mbox --csv a")
+  })
+}

@@ -1,5 +1,6 @@
 #!/usr/bin/env python3
 """Pipes large archives through the built program, and checks its counts and its peak memory."""
+import csv
 import itertools
 import os
 import random
@@ -163,6 +164,21 @@ def a_thread_takes_about_a_kilobyte():
     assert max(scan_peak, merge_peak) < 40 * MB + 1024 * threads, (scan_peak, merge_peak)
 
 
+def a_huge_csv_matches_its_report():
+    threads = 200_000
+    archive = (message(f"user{n}@x", f"user{n // 2}@x", n % 6, f'{n},"') for n in range(threads))
+    rows, peak = run(["scan", "-", "--csv", "counts.csv"], archive)
+    assert peak < 40 * MB + 1024 * threads, peak
+
+    rows = [row for row in rows if row[0] not in ["month", "thread"]]
+    with open("counts.csv", newline="") as file:
+        records = list(csv.reader(file, strict=True))[1:]
+    assert len(rows) == len(records) == 7 + threads
+    for row, (kind, date, *numbers, subject, thread) in zip(rows, records):
+        cells = "{} {}-{} {} {}-{}".format(*numbers)
+        assert len(numbers) == 6 and row == f"{date or kind} {cells} {subject} {thread}".split(), row
+
+
 def a_huge_people_file_is_quick():
     size = 100_000
     addresses = [f"<user{n:06}@example.org>" for n in range(size)]
@@ -202,6 +218,7 @@ for check in [
     a_huge_list_of_recipients_is_counted,
     an_author_is_looked_for_in_a_huge_header,
     a_thread_takes_about_a_kilobyte,
+    a_huge_csv_matches_its_report,
     a_huge_people_file_is_quick,
     a_people_file_is_applied_to_a_huge_header,
 ]:

@@ -25,3 +25,40 @@ grep -Eq '^all +4 +4-5 +4 +4-5$' merged
 echo '! <ann@example.org>' | "$PROGRAM" scan "$examples/january.mbox" --people /dev/stdin \
   --save january.ull 2> err > /dev/null
 grep -q 'left out$' err
+
+# A CSV goes through a link, and the link stays.
+ln -s counts.csv latest.csv
+"$PROGRAM" merge february.ull --csv latest.csv > /dev/null
+"$PROGRAM" merge february.ull --csv - | diff - counts.csv
+[ -L latest.csv ]
+
+# Takes the name for --csv, and then the other arguments.
+csv_is_refused() {
+  code=0
+  "$PROGRAM" --csv "$@" > out 2> err || code=$?
+  [ "$code" = 1 ]
+  [ ! -s out ]
+  grep -qF "census: $1: " err
+}
+
+# It never replaces an archive, however that's reached.
+cp "$examples/january.mbox" mail
+ln -s mail soft
+ln mail hard
+gzip < mail > mail.gz
+csv_is_refused soft scan mail
+csv_is_refused hard scan mail
+csv_is_refused mail scan - < mail
+gzip -d < mail.gz | csv_is_refused mail.gz scan -
+diff mail "$examples/january.mbox"
+gzip -d < mail.gz | diff - mail
+
+# Nor does it replace what --save has just written, by a link that led nowhere at the start.
+ln -s new.ull dangling
+csv_is_refused dangling scan mail --save new.ull
+"$PROGRAM" merge new.ull | diff - from_file
+
+mkdir folder
+mkfifo pipe
+csv_is_refused folder scan mail
+csv_is_refused pipe scan mail
