@@ -14,7 +14,7 @@ import ./scan
 // Estimates how many people wrote, and took part, in each month and thread of a mail archive.
 data Options {
   save: cli.File?,       // also save the registers in this file, for a later merge
-  csv: cli.FileOrDash?,  // also write the counts to this file as CSV, or - to print only that
+  csv: cli.FileOrDash?,  // write the counts to this file as CSV
   command: Command,
 }
 
