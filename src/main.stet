@@ -51,6 +51,10 @@ claim before io.save_with(path, _, _) {
 // Nothing is saved or printed unless the whole count has succeeded.
 claim before saved.write(_, _, _) { take_census returned _ }
 claim before report.write(_, _) { take_census returned _ }
+claim before report.write_csv(_, _) { take_census returned _ }
+
+// Nothing is printed once a file has failed to be written.
+claim before io.with_stdout(_) { io.save_with never failed }
 
 // What's saved remembers how it was counted.
 claim before saved.write(_, fingerprint, _) {
@@ -200,6 +204,19 @@ fn check_replaceable(out: cli.File, command: Command) {
 
 // Any other file may be replaced, but `scan --csv *.mbox` mustn't destroy the first mailbox.
 fn check_csv_replaceable(out: cli.File, options: Options) {
+  claim if succeeds {
+    any io.stat(path) returned found {
+      path == out.path()
+        and if found is some(existing) and existing.kind is :file {
+          any io.reader(opened) returned _ { opened == path }
+            and any read_up_to(_, size) returned start {
+              size == protected.start_bytes
+                and any protected.kind_of(asked) returned kind { asked == start and kind is none }
+            }
+        }
+    }
+  }
+
   if is_input(out, options.command) {
     fail Failure { message: "{out.text()}: --csv can't replace one of the inputs" }
   }
@@ -247,6 +264,10 @@ fn count_and_save(options: Options) -> Census {
 }
 
 fn count_into_csv(out: cli.File, options: Options) -> Census {
+  claim if succeeds {
+    after report.write_csv returned _ { check_csv_replaceable returned _ }
+  }
+
   check_csv_replaceable(out, options)
 
   // As with --save, the count is made inside the save, and the check is made again after it.
@@ -261,6 +282,8 @@ fn count_into_csv(out: cli.File, options: Options) -> Census {
 }
 
 fn run(options: Options) {
+  claim if options.csv is none { report.write_csv never called }
+
   csv_file = options.csv?.file()
   counted = if csv_file is some(out) {
     count_into_csv(out, options)

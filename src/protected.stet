@@ -22,6 +22,8 @@ const compressed_signatures: List<List<u8>> = [
 
 // Takes the file's first `start_bytes`, and returns none if the file may be replaced.
 pub fn kind_of(start: [u8]) -> Kind? {
+  claim if start.starts_with("From ") or start.starts_with(saved.signature) { result is not none }
+
   if start.starts_with(saved.signature) { return :registers }
   if compressed_signatures.any(signature => start.starts_with(signature)) { return :compressed }
 

@@ -93,13 +93,54 @@ fn csv_numbers(people: Estimate) -> Text { "{people.count},{people.low},{people.
 
 // A spreadsheet would run a cell that begins with one of these.
 fn without_formula(subject: Str) -> Text {
+  claim result.size == 0 or not "=+-@".bytes.has(result[0])
+
   if subject.get(0) is some('=' | '+' | '-' | '@') { "'{subject}" } else { subject }
 }
 
 // The csv library would also quote a field that begins with a byte-order mark.
 fn csv_field(shown: Str) -> Text {
+  claim is_one_field(result.bytes)
+
   if not shown.has(',') and not shown.has('"') { return shown }
 
+  proof doubling_pairs_quotes(shown.bytes)
   doubled = shown.replace("\"", "\"\"")
   "\"{doubled}\""
+}
+
+// Whether a reader of CSV that starts here would take all of this as one field, line breaks aside.
+spec fn is_one_field(field: [u8]) -> Bool {
+  (not field.has(',') and not field.has('"'))
+    or (field.size >= 2
+      and field[0] == '"'
+      and field[field.size - 1] == '"'
+      and has_paired_quotes(field[1..field.size - 1]))
+}
+
+// A quote by itself would end the field.
+spec fn has_paired_quotes(inside: [u8]) -> Bool {
+  decreases inside.size
+
+  at = inside.find('"') else return true
+  inside.get(at + 1) == '"' and has_paired_quotes(inside[at + 2..])
+}
+
+proof fn doubling_pairs_quotes(text: [u8]) {
+  claim has_paired_quotes(text.replace(['"'], ['"', '"']))
+  decreases text.size
+
+  if text.find_bytes(['"']) is some(at) {
+    doubling_pairs_quotes(text[at + 1..])
+    rest = text[at + 1..].replace(['"'], ['"', '"'])
+    doubled = text[..at] + ['"', '"'] + rest
+    prove text.replace(['"'], ['"', '"']) == doubled
+    prove every i in 0..at { text[i] != '"' } by { prove text[i..i + 1] == [text[i]] }
+    prove not text[..at].has('"')
+    prove doubled.find('"') == at
+    prove doubled[at + 2..] == rest
+    prove has_paired_quotes(doubled)
+  } else {
+    prove not text.has('"')
+  }
 }
