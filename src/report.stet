@@ -132,14 +132,7 @@ proof fn doubling_pairs_quotes(text: [u8]) {
 
   if text.find_bytes(['"']) is some(at) {
     doubling_pairs_quotes(text[at + 1..])
-    rest = text[at + 1..].replace(['"'], ['"', '"'])
-    doubled = text[..at] + ['"', '"'] + rest
-    prove text.replace(['"'], ['"', '"']) == doubled
     prove every i in 0..at { text[i] != '"' } by { prove text[i..i + 1] == [text[i]] }
-    prove not text[..at].has('"')
-    prove doubled.find('"') == at
-    prove doubled[at + 2..] == rest
-    prove has_paired_quotes(doubled)
   } else {
     prove not text.has('"')
   }
