@@ -66,3 +66,85 @@ reply with no References can split a thread, a cut at a line's end isn't seen, a
 - `--csv` and `--save` with links, devices, closed streams, a limit on file size, an interrupt, six
   runs at once, saved files that were cut or doubled, and the program's own output as its input.
 - Not tried: files that the user may not write, since the review ran as root.
+
+## 2027-01-07, second review, at c9c6e57
+This one looked where the first didn't, mostly at how other programs write mail. It found two more
+bugs, and each gives a wrong count with no warning. The two above aren't fixed yet. The inputs use
+this function, which makes a message of each header that it's given:
+
+    mbox() { printf 'From x Mon Jan 15 10:00:00 2024\n%b\n\n' "$@"; }
+
+### Bugs
+**1. If an address hides its `@` other than by ` at `, a plus-tag splits one person or joins two.**
+Mailman translates the mask, so a Spanish list's archive has `ann en x.org`. That's from memory,
+since no real archive was at hand.
+
+    mbox 'From: ann en x.org (Ann)' 'From: ann+lists en x.org (Ann)' | census scan -
+    mbox 'From: ann+a en x.org (Ann)' 'From: ann+b en y.org (Another)' | census scan -
+
+- Right: 1 sender, and then 2. SPEC.md and rule 1 say that a plus-tag alone never makes two people,
+  and rule 2 keeps different domains apart. Without the tags, both answers are right. README.md says
+  that this case isn't proved, but nothing says that the rules fail for it.
+- Seen: 2 senders, and then 1. The split also happens with ` на `, ` op `, ` em `, ` ＠ ` and `(a)`.
+
+**2. A list isn't recognized by a second address in List-Post, or by a masked one.**
+
+    post='List-Post: <mailto:dev@lists.x.org>, <mailto:dev@x.org>'
+    mbox "From: Ann <dev@x.org>\nReply-To: ann@y.org\n$post" \
+      "From: Bo <dev@x.org>\nReply-To: bo@y.org\n$post" | census scan -
+    mbox "From: ann@y.org\nTo: dev@x.org\n$post" | census scan -
+
+- Right: 2 senders, and then 1 participant, as when the two links are swapped. RFC 2369 allows
+  several links. NOTES.md says that the address in List-Post isn't a recipient, that the author is
+  taken from Reply-To if it's in From, and that a list is a person if List-Post "doesn't name" it.
+- Seen: 1 sender and no hidden author, and then 2 participants. It's the same with
+  `List-Post: <mailto:dev at x.org>`, though NOTES.md says that this address is `dev@x.org`.
+
+### Gaps for the owner to decide
+Each was tried, and could hurt a user. None breaks what NOTES.md says.
+1. **`merge --save *.ull` destroys the first file,** and prints counts that lack it, with exit
+   code 0. With feb.ull and jan.ull, both end up holding January. NOTES.md has `--csv` refuse this
+   slip. Should `merge --save` refuse to replace registers that the new ones don't include?
+2. **Some lists still have one sender, with no warning.** Twenty authors counted as one in each of:
+   - a post through two lists, with `X-Original-From: Ann via Sub <sub@x.org>` and Ann in Reply-To;
+   - `From: "Ann" (via dev Mailing List) <dev-request@x.org>`, where List-Post names `dev@x.org`;
+   - `From: Ann <dev@x.org>` with `List-Post: dev@x.org` or `<dev@x.org>`.
+
+   Should ` via ` in the moved author, or `(via ` in From, mark the author as hidden?
+3. **A robot's plus-tag makes its owner a robot.** `! <ann+ci@x.org>` leaves out all of Ann's own
+   mail too. The only sign is the number that's left out. Should a robot with a tag get a warning?
+4. **A line of a people file can be misread with no warning.** After a no-break space, or the
+   byte-order mark that `cat a b` leaves in the middle, `! <ci@x.org>` names no robot. And
+   `! <ci@x.org, bot@x.org>` and `! <*@x.org>` are accepted, and match neither. Should they be
+   refused?
+5. **A Date that can't be read moves a message to its separator's month, and the summary doesn't say
+   so.** That happened to `2020-03-05 10:00:00`, `31 Mar 2020 23:30:00-0500` and
+   `Di, 5 Mai 2020 10:00:00 +0200`. A separator may hold the day of an export, or January 1970.
+   Should the summary count these messages?
+6. **A `+` that isn't a tag joins different people.** Two of Exchange's
+   `IMCEAEX-_O=CORP_OU=EXCHANGE+20ADMINISTRATIVE+20GROUP_CN=RECIPIENTS_CN=NAME@corp.com` are one
+   person, as are `FAX=+1555@gw.x` and `FAX=+1666@gw.x`. A people file can't part them.
+7. **A raw ISO-2022-JP name in a multipart message makes false senders.** The header names no
+   charset there, so `山田実 <ann@x.org>` is two senders, neither of them Ann, and a raw subject is
+   unreadable. The same header is read well in a plain message.
+8. **Threads can be joined or split with no warning.** Elm's placeholder `In-Reply-To: <no.id>` is
+   taken for a thread's ID, so unrelated replies share a row. A reply whose parent's ID has no angle
+   brackets, or is in an encoded word, starts its own thread.
+9. **Ordinary prose can begin a message,** if bodies aren't quoted. The line
+   `From 9:00 to 17:00 on 5 March 2024 the server is down.` adds a message and an `undated` row of
+   zeros. NOTES.md says that such a line has to look "just like a separator".
+10. **Lines that end in CR CR LF split people,** as after a second conversion for Windows. Such a
+    copy of january.mbox has 5 participants for 4, since `dev@x` with a CR after it isn't `dev@x`.
+
+### What else was tried, and held
+- 3,000 list posts with odd names, which Python quoted and encoded, folded at random. Each saved the
+  same registers as its plain form. So too, 20,000 subjects that Python encoded read back exactly.
+- Exact counts at 14 sizes of thread, up to 10,000 people, and 6 sizes of month, up to 30,000, with
+  300 to 2,000 rows of each. At every size, at least 96% of the ranges held the count.
+- Dates from year 0 to 19100, through `--save` and `merge`, and subjects in 18 charset labels.
+- A pipe that gives a byte at a time, and a separator or a field at each offset around 64 KB.
+- A mailbox that was replaced, deleted or added to during a scan, which was counted as it had been,
+  and one that was emptied, which was refused.
+- 20,000 mailboxes, 20,000 saved files and a line of a million aliases, each in under 2 seconds, and
+  60 MB of each of ten troublesome patterns, in a body and in a header, each in under 8 seconds.
+- Still not tried: files that the user may not write, and a real spreadsheet.
