@@ -1189,3 +1189,36 @@ test "two runs that share a CSV act as if one ran after the other" with scenario
     check_concurrent("scan january.mbox february.mbox --csv a", "scan february.mbox --csv a")
   })
 }
+
+const not_a_csv = "--csv only replaces an empty file or an earlier CSV"
+
+fn expect_csv_refused(name: Str, contents: [u8]) {
+  write_file(name, contents)
+  ran = run_command("scan january.mbox --csv {name}")
+  expect read_file_bytes(name) == contents
+  expect ran == refusal("{name}: {not_a_csv}")
+}
+
+fn expect_csv_replaced(name: Str, contents: [u8]) {
+  write_file(name, contents)
+  expect run_command("scan january.mbox --csv {name}") == run_command("scan january.mbox")
+  expect read_file(name) == run_command("scan january.mbox --csv -").stdout
+}
+
+test "--csv leaves people files, a message and a tar of mailboxes as they were" with scenarios {
+  with_tool(() => {
+    expect_csv_refused("people.txt", "Ann Lee -> <ann@x.org> <alee@old.example>\n! <ci@x.org>\n")
+    expect_csv_refused("latin.txt", concat(["J", [u8(0xf6)], "rg <joerg@x.org> <j@old.example>\n"]))
+    expect_csv_refused("note.eml", "From: ann@x.org\nSubject: My only copy\n\nHello\n")
+    expect_csv_refused("mail.tar", concat(["jan.mbox".pad_end(512, '\0'), january]))
+  })
+}
+
+test "--csv replaces a CSV that a spreadsheet has saved again" with scenarios {
+  with_tool(
+    () => expect_csv_replaced(
+      "counts.csv",
+      "\u{feff}\"{csv_headings.replace(",", `";"`)}\"\r\n\"month\";\"2023-12\";3;3;4;4;4;5;;\r\n",
+    )
+  )
+}
