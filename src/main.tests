@@ -1222,3 +1222,64 @@ test "--csv replaces a CSV that a spreadsheet has saved again" with scenarios {
     )
   )
 }
+
+// The CSV's first line, as a spreadsheet may save it again.
+data Headings { has_mark: Bool, is_quoted: [Bool; 10], has_semicolons: Bool, has_crlf: Bool }
+
+fn Headings.cells(self) -> List<Text> {
+  names = csv_headings.split(',').list()
+  List.filled_by(10, at => if @is_quoted[at] { "\"{names[at]}\"" } else { copy names[at] })
+}
+
+// A file that has these cells in its first line.
+fn Headings.file(self, cells: [Text], rest: [u8]) -> List<u8> {
+  concat([
+    if @has_mark { "\u{feff}" } else { "" },
+    cells.join(if @has_semicolons { ";" } else { "," }),
+    if @has_crlf { "\r\n" } else { "\n" },
+    rest,
+  ])
+}
+
+test "--csv replaces any file whose first line is the ten headings" (headings: Headings, rest: [u8])
+    with scenarios {
+  with_tool(() => expect_csv_replaced("a", headings.file(headings.cells(), rest)))
+}
+
+table Stray       | text: Str {
+  letter          | "x"
+  space           | " "
+  quote           | `"`
+  comma           | ","
+  semicolon       | ";"
+  lone_cr         | "\rx"
+  line_feed       | "\n"
+  byte_order_mark | "\u{feff}\u{feff}"
+  address         | " <ann@x.org>"
+}
+
+type Flaw = missing | repeated | swapped | capitals | before(Stray) | after(Stray)
+
+test "--csv leaves a file whose first line is only like the headings" (
+  headings: Headings,
+  flaw: Flaw,
+  place: u8,
+) with scenarios {
+  var cells = headings.cells()
+  at = Int(place) % 10
+  match flaw {
+    :missing => { _ = cells.remove(at) }
+    :repeated => cells.push(cells[at])
+    :swapped => cells.swap(at, (at + 1) % 10)
+    :capitals => cells[at] = cells[at].upper_ascii()
+    :before(stray) => cells[at].insert(0, stray.text)
+    :after(:line_feed) if at == 9 => return  // That would only end the line.
+    :after(stray) => cells[at].add(stray.text)
+  }
+
+  with_tool(() => expect_csv_refused("a", headings.file(cells, "all,,0,0,0,0,0,0,,\n")))
+}
+
+test "--csv leaves a file of any other bytes" (first: u8, rest: [u8]) with scenarios {
+  with_tool(() => expect_csv_refused("a", concat([[first], rest])))
+}
