@@ -1,13 +1,7 @@
 # Notes
 
 ## Open questions about the spec
-- Is it right that `--csv FILE` refuses some files? It was asked to replace FILE if it's there, but
-  rule 7 outranks that: `scan --csv *.mbox` would destroy the first mailbox. So it refuses mail,
-  compressed files and people files, as set out below, and replaces any other file. It can only go
-  by how a file begins, so an archive in another format is still replaced. Replacing only an earlier
-  CSV would close that gap, but might refuse one that a spreadsheet has saved again.
-- Should `--csv` refuse saved registers too? Rule 7 doesn't name them. It does for now, since
-  `merge --csv *.ull` would destroy the first file, and print counts that lack it.
+None.
 
 ## Rules that must always hold
 1. Nobody is counted twice because of a plus-tag, or because of case, which is folded a letter at a
@@ -33,6 +27,7 @@
 11. No subject or ID can add a line to the report, or control the terminal. Nor can one add a row or
     a column to the CSV.
 12. The CSV has the same rows and numbers as the report.
+13. `--csv` never replaces anything but an empty file or an earlier CSV.
 
 ## Other rules that a user would notice
 - A participant is anyone who wrote a message or was sent one. Senders are also counted by
@@ -110,12 +105,10 @@
 - If any input can't be read, no counts are printed and nothing is saved.
 - `--save` replaces only an empty file or saved registers, and never a file that's named as an
   input or with `--people`.
-- `--csv` never replaces a file that's named as an input, with `--people` or with `--save`. Nor does
-  it replace one whose first 64 KB show it to be:
-  - a mailbox, which begins with `From `, after any byte-order mark and blank space;
-  - a people file, whose first line that isn't skipped is good as far as its first `>`;
-  - saved registers;
-  - compressed by gzip, bzip2, xz, zstd or zip, since it may hold mail.
+- `--csv` never replaces a file that's named as an input, with `--people` or with `--save`.
+- An earlier CSV is known by its first line alone, which ends in LF, in CRLF or with the file. Any
+  of its headings may be in quotes, but its separators are all commas or all semicolons, and its
+  byte-order mark is UTF-8's. A file that has only that mark, or only blank lines, isn't empty.
 - A CSV file that's refused, or whose folder can't be written, is reported before any input is read,
   so there's no summary and nothing is saved. FILE can't be a pipe or a terminal.
 - With both `--save` and `--csv FILE`, the registers are saved first. If that fails, FILE is left as

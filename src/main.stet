@@ -202,7 +202,8 @@ fn check_replaceable(out: cli.File, command: Command) {
   }
 }
 
-// Any other file may be replaced, but `scan --csv *.mbox` mustn't destroy the first mailbox.
+// Only an earlier CSV or an empty file may be replaced. Otherwise `scan --csv *.mbox` would destroy
+// the first mailbox.
 fn check_csv_replaceable(out: cli.File, options: Options) {
   claim if succeeds {
     any io.stat(path) returned found {
@@ -211,7 +212,7 @@ fn check_csv_replaceable(out: cli.File, options: Options) {
           any io.reader(opened) returned _ { opened == path }
             and any read_up_to(_, size) returned start {
               size == protected.start_bytes
-                and any protected.kind_of(asked) returned kind { asked == start and kind is none }
+                and any protected.may_replace(asked) returned true { asked == start }
             }
         }
     }
@@ -230,8 +231,8 @@ fn check_csv_replaceable(out: cli.File, options: Options) {
   if io.stat(out.path())?.kind != :file { return }
 
   var existing = io.reader(out.path())
-  if protected.kind_of(read_up_to(edit existing, protected.start_bytes)) is some(kind) {
-    fail Failure { message: "{out.text()}: --csv won't replace what looks like {kind.description}" }
+  if not protected.may_replace(read_up_to(edit existing, protected.start_bytes)) {
+    fail Failure { message: "{out.text()}: --csv only replaces an empty file or an earlier CSV" }
   }
 }
 

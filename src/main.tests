@@ -961,6 +961,10 @@ test "a byte-order mark is only dropped at the start of a people file" with scen
 
 const csv_headings = "kind,date,senders,senders_low,senders_high,participants,participants_low,participants_high,subject,id"
 
+const old_csv: Text = "{csv_headings}\nall,,0,0,0,0,0,0,,\n"
+
+const not_a_csv = "only replaces an empty file or an earlier CSV"
+
 fn with_two_months(scene: fn()) {
   reply = "References: <plan@id>"
   with_tool(() => {
@@ -1080,8 +1084,8 @@ test "--csv FILE is written beside the report, --people and --save" with scenari
   })
 }
 
-test "--csv replaces a file that's already there" with scenarios {
-  before = each("", "old counts\n".repeat(10_000), "\u{feff}kind;id\r\nthread;<a@id>\r\n")
+test "--csv replaces an empty file or an earlier CSV" with scenarios {
+  before = each("", old_csv.repeat(10_000))
   with_tool(() => {
     write_file("a", before)
     for mailbox in ["january.mbox", "february.mbox"] {
@@ -1094,7 +1098,7 @@ test "--csv replaces a file that's already there" with scenarios {
 test "no CSV is printed or written unless every input can be read" with scenarios {
   out = each("-", "old.csv", "new.csv")
   with_two_months(() => {
-    write_file("old.csv", "old counts\n")
+    write_file("old.csv", old_csv)
     write_file("notes.txt", "Not mail\n")
     for (command, message) in [
       ("scan jan.mbox notes.txt", "notes.txt: not an mbox file"),
@@ -1104,7 +1108,7 @@ test "no CSV is printed or written unless every input can be read" with scenario
       ("scan jan.mbox --save nowhere/a", "nowhere/a: no such file or folder"),
     ] {
       expect run_command("{command} --csv {out}") == refusal(message)
-      expect read_file("old.csv") == "old counts\n" and read_file("new.csv") is none
+      expect read_file("old.csv") == old_csv and read_file("new.csv") is none
     }
   })
 }
@@ -1128,10 +1132,10 @@ test "--csv never replaces mail, people or registers, even if they aren't inputs
       ("scan jan.mbox empty", "empty", input),
       ("scan jan.mbox --people empty", "empty", input),
       ("merge a.ull", "a.ull", input),
-      ("scan feb.mbox", "jan.mbox", "won't replace what looks like a mailbox"),
-      ("scan jan.mbox", "people.txt", "won't replace what looks like a people file"),
-      ("scan jan.mbox", "a.ull", "won't replace what looks like saved registers"),
-      ("scan -", "old.gz", "won't replace what looks like a compressed file"),
+      ("scan feb.mbox", "jan.mbox", not_a_csv),
+      ("scan jan.mbox", "people.txt", not_a_csv),
+      ("scan jan.mbox", "a.ull", not_a_csv),
+      ("scan -", "old.gz", not_a_csv),
       ("scan jan.mbox --save empty", "empty", "and --save can't share a file"),
       ("scan jan.mbox --save new", "./new", "and --save can't share a file"),
     ] {
@@ -1156,14 +1160,14 @@ test "--csv doesn't replace an archive that arrives during the scan" with scenar
 
 test "on a full disk, the CSV is left as it was and no counts are printed" with scenarios {
   with_tool(() => {
-    write_file("a.csv", "old counts\n")
+    write_file("a.csv", old_csv)
     scenarios.main_host().edit_disk(disk => { disk.free_bytes = 20 })
     expect run_command("scan january.mbox --csv a.csv") == CommandResult {
       exit_code: 1,
       stderr: "census: read 4 messages\ncensus: a.csv: the disk is full\n",
     }
 
-    expect read_file("a.csv") == "old counts\n"
+    expect read_file("a.csv") == old_csv
   })
 }
 
@@ -1190,13 +1194,11 @@ test "two runs that share a CSV act as if one ran after the other" with scenario
   })
 }
 
-const not_a_csv = "--csv only replaces an empty file or an earlier CSV"
-
 fn expect_csv_refused(name: Str, contents: [u8]) {
   write_file(name, contents)
   ran = run_command("scan january.mbox --csv {name}")
   expect read_file_bytes(name) == contents
-  expect ran == refusal("{name}: {not_a_csv}")
+  expect ran == refusal("{name}: --csv {not_a_csv}")
 }
 
 fn expect_csv_replaced(name: Str, contents: [u8]) {

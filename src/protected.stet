@@ -1,46 +1,29 @@
-// Tells from how a file begins whether it may hold mail, people or registers, which a CSV must
-// never replace.
-import ./people_file
-import ./saved
+// Tells from how a file begins whether a CSV may replace it. Any file that isn't known to be empty
+// or an earlier CSV is protected, since mail and people files come in too many forms to recognize.
+import ./report { csv_headings }
 
-pub const start_bytes = 64 << 10
+// Longer than the headings can be with their quotes, so a line that's cut off here isn't them.
+pub const start_bytes = 2 * csv_headings.size
 
-pub table Kind | description: Str {
-  mailbox      | "a mailbox"
-  people       | "a people file"
-  registers    | "saved registers"
-  compressed   | "a compressed file"
+// Takes the file's first `start_bytes`.
+pub fn may_replace(start: [u8]) -> Bool {
+  claim if result { start.size == 0 or begins_with_kind(start) }
+
+  if start.is_empty() { return true }
+
+  // A spreadsheet that saves the CSV again may add a byte-order mark, CRs, semicolons and quotes.
+  (before_lf, rest) = (start.strip_prefix("\u{feff}") else start).cut('\n')
+  line = if rest is none { before_lf } else { before_lf.strip_suffix("\r") else before_lf }
+  cells = line.split(if line.has(';') { ';' } else { ',' }).list()
+  headings = csv_headings.bytes.split(',').list()
+  cells.map(cell => unquoted(cell)) == headings
 }
 
-const compressed_signatures: List<List<u8>> = [
-  [0x1f, 0x8b],                   // gzip
-  ['B', 'Z', 'h'],                // bzip2
-  [0xfd, '7', 'z', 'X', 'Z', 0],  // xz
-  [0x28, 0xb5, 0x2f, 0xfd],       // zstd
-  ['P', 'K', 3, 4],               // zip
-]
+fn unquoted(cell: [u8]) -> [u8] {
+  if cell is ['"', .., '"'] { cell[1..cell.size - 1] } else { cell }
+}
 
-// Takes the file's first `start_bytes`, and returns none if the file may be replaced.
-pub fn kind_of(start: [u8]) -> Kind? {
-  claim if start.starts_with("From ") or start.starts_with(saved.signature) { result is not none }
-
-  if start.starts_with(saved.signature) { return :registers }
-  if compressed_signatures.any(signature => start.starts_with(signature)) { return :compressed }
-
+spec fn begins_with_kind(start: [u8]) -> Bool {
   text = start.strip_prefix("\u{feff}") else start
-  if text.trim_start().starts_with("From ") { return :mailbox }
-  if begins_with_people(text) { :people } else { none }
-}
-
-// Only the first line that isn't skipped is asked, since a CSV's later lines have IDs in angle
-// brackets.
-fn begins_with_people(text: [u8]) -> Bool {
-  for line in text.split('\n') {
-    // The rest of the line may have been cut off, or have a slip in it.
-    opening = if line.find('>') is some(at) { line[..at + 1] } else { line }
-    parsed = people_file.parse_line(opening) catch _ { return false }
-    if parsed is not none { return true }
-  }
-
-  false
+  text.starts_with("kind") or text.starts_with("\"kind\"")
 }

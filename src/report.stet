@@ -9,7 +9,7 @@ import ./mail
 
 const headings = "  senders        95% range  participants        95% range"
 
-const csv_headings = "kind,date,senders,senders_low,senders_high,participants,participants_low,participants_high,subject,id"
+pub const csv_headings = "kind,date,senders,senders_low,senders_high,participants,participants_low,participants_high,subject,id"
 
 const subject_width = 40
 
