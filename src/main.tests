@@ -1285,3 +1285,29 @@ test "--csv leaves a file whose first line is only like the headings" (
 test "--csv leaves a file of any other bytes" (first: u8, rest: [u8]) with scenarios {
   with_tool(() => expect_csv_refused("a", concat([[first], rest])))
 }
+
+const would_lose = "--save would lose what's in this file, since the merge doesn't include it"
+
+test "merge --save *.ull leaves the first file as it was" with scenarios {
+  with_tool(() => {
+    _ = run_command("scan january.mbox --save jan.ull")
+    _ = run_command("scan february.mbox --save feb.ull")
+    before = read_file_bytes("feb.ull")
+    ran = run_command("merge --save feb.ull jan.ull")
+    expect run_command("merge feb.ull").stdout == run_command("scan february.mbox").stdout
+    expect ran == refusal("feb.ull: {would_lose}") and read_file_bytes("feb.ull") == before
+  })
+}
+
+test "a merge can be rebuilt from more runs" with scenarios {
+  with_people(() => {
+    write_file("mar.mbox", dated("01 Mar", "m", "Spring", ["From: gus@x.org"]))
+    _ = run_command(scan_ann)
+    _ = run_command(scan_robots)
+    _ = run_command("scan feb.mbox mar.mbox --people people.txt --save spring.ull")
+    whole = run_command("scan jan.mbox feb.mbox mar.mbox --people people.txt --save whole.ull")
+    expect run_command("merge jan.ull spring.ull --save feb.ull")
+      == CommandResult { stdout: whole.stdout }
+    expect read_file_bytes("feb.ull") == read_file_bytes("whole.ull")
+  })
+}
