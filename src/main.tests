@@ -1311,3 +1311,98 @@ test "a merge can be rebuilt from more runs" with scenarios {
     expect read_file_bytes("feb.ull") == read_file_bytes("whole.ull")
   })
 }
+
+// Expects `merge new --save all` to go ahead just when one run over the mail of both files would
+// save what `new` holds.
+fn expect_nothing_lost(in_all: [Sample], in_new: [Sample]) {
+  with_tool(() => {
+    write_file("a", mailbox_of(in_all))
+    write_file("b", mailbox_of(in_new))
+    _ = run_command("scan a --save all")
+    _ = run_command("scan a b --save both")
+    stdout = run_command("scan b --save new").stdout
+    before = read_file_bytes("all")
+
+    ran = run_command("merge new --save all --csv counts.csv")
+    if read_file_bytes("both") == read_file_bytes("new") {
+      expect ran == CommandResult { stdout } and read_file_bytes("all") == read_file_bytes("new")
+    } else {
+      expect read_file_bytes("all") == before and read_file("counts.csv") is none
+      expect ran == refusal("all: {would_lose}")
+    }
+  })
+}
+
+test "merge --save replaces just the registers that would add nothing" (
+  common: Samples,
+  only_old: Sample?,
+  only_new: Samples,
+) with scenarios {
+  expect_nothing_lost(
+    if only_old is some(sample) { common + [sample] } else { common },
+    common + only_new,
+  )
+}
+
+// Each of these differs from the merge in one way, which drawn mail seldom does.
+test "merge --save loses no row, person, date or subject" with scenarios {
+  kept = Sample { from: :ann, to: :bo, when: :january, thread: :tea, subject: :tea }
+  nobody = Sample { ..kept, from: none, to: none, thread: none }
+  others = [Sample { ..nobody, from: :cy, to: :di }, Sample { ..nobody, when: :december }]
+  lost = each(
+    Sample { ..nobody, when: :undated },                 // a month
+    Sample { ..nobody, from: :di },                      // its sender
+    Sample { ..nobody, when: :december, to: :di },       // its participant
+    Sample { ..nobody, thread: :jam },                   // a thread
+    Sample { ..kept, from: :cy },                        // its sender
+    Sample { ..kept, to: :di },                          // its participant
+    Sample { ..nobody, when: :december, thread: :tea },  // its date
+    Sample { ..kept, subject: :jam },                    // its subject
+  )
+  expect_nothing_lost([kept, lost], others + [kept, Sample { ..kept, from: none, to: :cy }])
+}
+
+test "merge --save leaves registers that are damaged, or were counted differently" with scenarios {
+  with_tool(() => {
+    _ = run_command("scan january.mbox --save plain")
+    file = read_file_bytes("plain") else panic("it was just saved")
+    write_file("short", file[..file.size - 1])
+    write_file("long", concat([file, "\n"]))
+    write_file("nothing", "")
+    _ = run_command("scan nothing --save nobody")
+    save_with_fingerprint("a", 1)
+    save_with_fingerprint("b", 2)
+    different = "saved with a different people file"
+    for (input, out, reason) in [
+      ("plain", "short", "the saved registers are cut short"),
+      ("plain", "long", "the saved registers are damaged"),
+      ("plain", "a", different),
+      ("a", "nobody", different),
+      ("a", "plain", different),
+      ("a", "b", different),
+    ] {
+      before = read_file_bytes(out)
+      expect run_command("merge {input} --save {out}") == refusal("{out}: {reason}")
+      expect read_file_bytes(out) == before
+    }
+
+    // There's nothing to lose in an empty file, and a scan replaces any saved registers.
+    expect run_command("merge a --save nothing").exit_code == 0
+    for out in ["short", "long", "a", "plain"] {
+      expect run_command("scan february.mbox --save {out}") == run_command("scan february.mbox")
+    }
+  })
+}
+
+test "merge --save doesn't replace registers that arrive during the merge" with scenarios {
+  with_tool(() => {
+    _ = run_command("scan january.mbox --save jan.ull")
+    process = start_command("merge jan.ull - --save a")
+    scenarios.wait(1s)
+    stdout = run_command("scan february.mbox --save a").stdout
+    process.type_bytes(read_file_bytes("jan.ull") else panic("it was just saved"))
+    process.close_input()
+    expect process.wait_for_exit(1m) == 1 and process.stdout() == ""
+    expect run_command("merge a").stdout == stdout
+  })
+}
