@@ -28,6 +28,7 @@ None.
     a column to the CSV.
 12. The CSV has the same rows and numbers as the report.
 13. `--csv` never replaces anything but an empty file or an earlier CSV.
+14. `merge --save` never loses anything from the file that it replaces.
 
 ## Other rules that a user would notice
 - A participant is anyone who wrote a message or was sent one. Senders are also counted by
@@ -105,6 +106,9 @@ None.
 - If any input can't be read, no counts are printed and nothing is saved.
 - `--save` replaces only an empty file or saved registers, and never a file that's named as an
   input or with `--people`.
+- For `merge --save`, a row that counts nobody is something to lose, and so is a thread's earlier
+  date, or a subject that would win a tie. The file is compared once all inputs have been read, so
+  their faults are reported first.
 - `--csv` never replaces a file that's named as an input, with `--people` or with `--save`.
 - An earlier CSV is known by its first line alone, which ends in LF, in CRLF or with the file. Any
   of its headings may be in quotes, but its separators are all commas or all semicolons, and its

@@ -112,6 +112,24 @@ pub fn Census.merge_thread(edit self, id: Label, thread: Thread) {
   }
 }
 
+// Whether `merge_month` would change nothing.
+pub fn Census.includes_month(self, month: YearMonth?, tally: MonthTally) -> Bool {
+  claim result == (@months.get(month) is some(held) and is_within(tally, held))
+
+  @months.get(month) is some(held) and held.includes(tally)
+}
+
+// Whether `merge_thread` would change nothing.
+pub fn Census.includes_thread(self, id: Label, thread: Thread) -> Bool {
+  claim result
+    == (@threads.get(id) is some(held)
+      and is_within(thread.tally, held.tally)
+      and earlier(held.opening, thread.opening) == held.opening)
+
+  held = @threads.get(id) else return false
+  held.tally.includes(thread.tally) and earlier(held.opening, thread.opening) == held.opening
+}
+
 // Months in the order of the calendar, with undated mail last.
 pub fn Census.sorted_months(self) -> List<YearMonth?> {
   // No month is left out of the report or the saved file, and none is there twice.
@@ -195,6 +213,12 @@ fn Tally.merge<size>(edit self, other: Tally<size>) {
 
   @senders.merge(other.senders)
   @participants.merge(other.participants)
+}
+
+fn Tally.includes<size>(self, part: Tally<size>) -> Bool {
+  claim result == is_within(part, self)
+
+  @senders.includes(part.senders) and @participants.includes(part.participants)
 }
 
 // Whether `after` is `before` with just this message's people added.

@@ -40,6 +40,8 @@ type Outcome { counted: Census, fingerprint: Fingerprint? }
 // Why the run stopped, in words for the user.
 type Failure { message: Text }
 
+const disagreement = "saved with a different people file"
+
 // The program has one way to change a file, and only uses it on a path that has passed a check.
 claim never uses files except [files.read, io.save_with]
 
@@ -125,9 +127,7 @@ fn merge_files(files: Inputs) -> Outcome {
     }
 
     if index == 0 { first = fingerprint }
-    if fingerprint != first {
-      fail Failure { message: "{file.text()}: saved with a different people file" }
-    }
+    if fingerprint != first { fail Failure { message: "{file.text()}: {disagreement}" } }
   }
 
   Outcome { counted, fingerprint: first }
@@ -202,6 +202,40 @@ fn check_replaceable(out: cli.File, command: Command) {
   }
 }
 
+// A merge only replaces registers that it includes. Otherwise `merge --save *.ull` would destroy
+// the first file.
+fn check_nothing_lost(out: cli.File, merged: Outcome) {
+  claim if succeeds {
+    any io.stat(path) returned found {
+      path == out.path()
+        and if found is some(existing) and existing.size > 0 {
+          any io.reader(opened) returned _ { opened == path }
+            and any saved.compare(counted, _) returned compared {
+              counted == merged.counted and compared == (merged.fingerprint, true)
+            }
+        }
+    }
+  }
+
+  existing = io.stat(out.path()) else return
+  if existing.size == 0 { return }
+
+  var input = io.reader(out.path())
+  (fingerprint, is_included) = saved.compare(
+    merged.counted,
+    size => read_up_to(edit input, size),
+  ) catch saved.Problem(problem) {
+    fail Failure { message: "{out.text()}: {problem.message}" }
+  }
+
+  if fingerprint != merged.fingerprint { fail Failure { message: "{out.text()}: {disagreement}" } }
+  if not is_included {
+    fail Failure {
+      message: "{out.text()}: --save would lose what's in this file, since the merge doesn't include it",
+    }
+  }
+}
+
 // Only an earlier CSV or an empty file may be replaced. Otherwise `scan --csv *.mbox` would destroy
 // the first mailbox.
 fn check_csv_replaceable(out: cli.File, options: Options) {
@@ -246,6 +280,15 @@ fn count_and_save(options: Options) -> Census {
     after saved.write returned _ { check_replaceable returned _ }
   }
 
+  // What a merge has written is then compared with the file that it's about to replace.
+  claim if succeeds and options.command is :merge(_) {
+    after saved.write(written, fingerprint, _) returned _ {
+      any check_nothing_lost(out, merged) returned _ {
+        options.save == out and merged.counted == written and merged.fingerprint == fingerprint
+      }
+    }
+  }
+
   var counted = Census.new()
   if options.save is some(out) {
     check_replaceable(out, options.command)
@@ -254,8 +297,9 @@ fn count_and_save(options: Options) -> Census {
     io.save_with(out.path(), add => {
       outcome = take_census(options.command)
       saved.write(outcome.counted, outcome.fingerprint, add)
-      counted = take outcome.counted
       check_replaceable(out, options.command)  // An archive may have been put there meanwhile.
+      if options.command is :merge(_) { check_nothing_lost(out, outcome) }
+      counted = take outcome.counted
     })
   } else {
     counted = take_census(options.command).counted

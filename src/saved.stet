@@ -68,6 +68,32 @@ pub fn merge_into<E>(
   edit counted: Census,
   read: fn(Size) -> List<u8> fails E | Problem,
 ) -> Fingerprint? {
+  each_entry(read, entry => match entry {
+    :month(month, tally) => counted.merge_month(month, tally)
+    :thread(id, thread) => counted.merge_thread(id, thread)
+    :people(_) => {}
+  })
+}
+
+// Returns a file's fingerprint, and whether `merge_into` would leave `counted` as it is.
+pub fn compare<E>(
+  counted: Census,
+  read: fn(Size) -> List<u8> fails E | Problem,
+) -> (Fingerprint?, Bool) {
+  var is_included = true
+  fingerprint = each_entry(read, entry => {
+    is_included = is_included and match entry {
+      :month(month, tally) => counted.includes_month(month, tally)
+      :thread(id, thread) => counted.includes_thread(id, thread)
+      :people(_) => true
+    }
+  })
+
+  (fingerprint, is_included)
+}
+
+// Reads a whole file, and returns its fingerprint.
+fn each_entry<E>(read: fn(Size) -> List<u8> fails E | Problem, visit: fn(Entry)) -> Fingerprint? {
   if read(signature.size) != signature.bytes { fail Problem.foreign }
 
   var checksum = crc.crc32(0, signature), fingerprint: Fingerprint? = none
@@ -81,12 +107,12 @@ pub fn merge_into<E>(
     if encoded.size < size { fail Problem.cut_short }
     checksum = crc.crc32(checksum, encoded)
     entry = bytes.try_decode<Entry>(encoded) else fail Problem.damaged
-    match entry {
-      :month(month, tally) => counted.merge_month(month, tally)
-      :thread(id, thread) => counted.merge_thread(id, thread)
-      :people(known) if fingerprint is none => fingerprint = known
-      :people(_) => fail Problem.damaged
+    if entry is :people(known) {
+      if fingerprint is not none { fail Problem.damaged }
+      fingerprint = known
     }
+
+    visit(entry)
   }
 
   expected = read(4).le32(0) else fail Problem.cut_short

@@ -41,6 +41,16 @@ pub fn Sketch.merge<size>(edit self, other: Sketch<size>) {
   }
 }
 
+pub fn Sketch.includes<size>(self, part: Sketch<size>) -> Bool {
+  claim result == is_within(part.registers, @registers)
+
+  for slot, held in @registers {
+    if register.merge(held, part.registers[slot]) != held { return false }
+  }
+
+  true
+}
+
 pub spec fn empty(size: Int) -> [Register] {
   require size >= 0
   claim result.size == size and every held in result { held == 0 }
