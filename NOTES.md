@@ -123,8 +123,11 @@ None.
 - People files that join nobody and name no robot agree with having none, and so do files that were
   saved before there was `--people`. Which robots are joined to each other doesn't matter. Earlier
   versions refuse a file that was saved with aliases or robots, as damaged.
-- `merge - b --save a < a` is allowed, and is right by itself. But of two such runs at once, one's
-  additions are lost.
+- `merge - b --save a < a` is allowed. Merges into one file take turns to compare and replace it, so
+  of two at once, the second is refused unless it includes the first. `scan --save` takes no turn,
+  so a merge can replace what a scan saved in the instant after the comparison.
+- To take its turn, a merge locks the file, and makes an empty one if there's none. A crash or a
+  full disk at that last step can leave the empty file behind.
 - Files that an earlier version saved still merge, and they keep that version's mistakes. Earlier
   versions counted the list in place of an author in Cc, and misread some masked addresses,
   addresses that weren't UTF-8, dates with a long zone and replies from MH. So a merge with an old

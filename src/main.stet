@@ -42,8 +42,13 @@ type Failure { message: Text }
 
 const disagreement = "saved with a different people file"
 
-// The program has one way to change a file, and only uses it on a path that has passed a check.
-claim never uses files except [files.read, io.save_with]
+// The program has one way to change a file, and only uses it on a path that has passed a check. So
+// it is with the lock, which makes an empty file if there's none.
+claim never uses files except [files.read, io.save_with, io.lock]
+
+claim before io.lock(path, _, _) {
+  any check_replaceable(out, _) returned _ { out.path() == path }
+}
 
 claim before io.save_with(path, _, _) {
   (last check_replaceable(out, _) returned _ and out.path() == path)
@@ -202,6 +207,17 @@ fn check_replaceable(out: cli.File, command: Command) {
   }
 }
 
+// Keeps other merges from replacing the file until the result is dropped.
+fn take_turn(out: cli.File) -> io.Lock {
+  loop {
+    before = io.stat(out.path())
+    lock = io.lock(out.path())
+
+    // The merge that had the lock may have put another file at that name.
+    if io.stat(out.path()) == before { return lock }
+  }
+}
+
 // A merge only replaces registers that it includes. Otherwise `merge --save *.ull` would destroy
 // the first file.
 fn check_nothing_lost(out: cli.File, merged: Outcome) {
@@ -293,14 +309,22 @@ fn count_and_save(options: Options) -> Census {
   if options.save is some(out) {
     check_replaceable(out, options.command)
 
+    var turn: io.Lock? = none
+
     // Counting inside the save finds a folder that can't be written before the long part begins.
     io.save_with(out.path(), add => {
       outcome = take_census(options.command)
       saved.write(outcome.counted, outcome.fingerprint, add)
       check_replaceable(out, options.command)  // An archive may have been put there meanwhile.
-      if options.command is :merge(_) { check_nothing_lost(out, outcome) }
+      if options.command is :merge(_) {
+        turn = take_turn(out)
+        check_nothing_lost(out, outcome)
+      }
+
       counted = take outcome.counted
     })
+
+    _ = take turn  // The file has been replaced, so the next merge may look at it.
   } else {
     counted = take_census(options.command).counted
   }

@@ -1406,3 +1406,23 @@ test "merge --save doesn't replace registers that arrive during the merge" with 
     expect run_command("merge a").stdout == stdout
   })
 }
+
+test "of two merges into one file, the second doesn't lose the first's counts" with scenarios {
+  is_new = each(false, true)
+  with_two_months(() => {
+    _ = run_command("scan january.mbox --save old")
+    _ = run_command("scan jan.mbox --save b")
+    _ = run_command("scan feb.mbox --save c")
+    if not is_new { _ = run_command("merge old --save all") }
+    check_concurrent("merge old b --save all", "merge old c --save all")
+  })
+}
+
+test "whatever fails, a merge leaves the old registers or the new ones" with scenarios {
+  with_tool(() => {
+    _ = run_command("scan january.mbox --save a")
+    _ = run_command("scan february.mbox --save b")
+    _ = run_command("merge a --save all")
+    check_all_or_nothing("merge a b --save all", reads: ["merge all"])
+  })
+}

@@ -159,7 +159,8 @@ def a_thread_takes_about_a_kilobyte():
     threads = 200_000
     archive = (message(f"user{n}@x", "bo@x", 0, n) for n in range(threads))
     _, scan_peak = run(["scan", "-", "--save", "saved"], archive)
-    rows, merge_peak = run(["merge", "saved", "saved"])
+    run(["merge", "saved", "--save", "total"])
+    rows, merge_peak = run(["merge", "saved", "saved", "--save", "total"])
     assert len(rows) == 4 + threads
     assert max(scan_peak, merge_peak) < 40 * MB + 1024 * threads, (scan_peak, merge_peak)
 

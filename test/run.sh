@@ -62,3 +62,21 @@ mkdir folder
 mkfifo pipe
 csv_is_refused folder scan mail
 csv_is_refused pipe scan mail
+
+# Of eight merges at once into a new file, each with its own sender, only one may succeed.
+for n in 1 2 3 4 5 6 7 8; do
+  printf 'From -\nFrom: user%s@x.org\n\n' $n | "$PROGRAM" scan - --save user$n.ull > /dev/null 2>&1
+done
+for n in 1 2 3 4 5 6 7 8; do
+  ("$PROGRAM" merge user$n.ull --save total.ull > /dev/null 2>&1 && echo $n >> winners) &
+done
+wait
+[ "$(wc -l < winners)" -eq 1 ]
+cmp total.ull "user$(cat winners).ull"
+
+# The lock leaves the new file with the usual permissions, and a link stays a link.
+[ "$(ls -l total.ull | cut -c 1-10)" = "$(ls -l user1.ull | cut -c 1-10)" ]
+ln -s linked.ull link.ull
+"$PROGRAM" merge user1.ull --save link.ull > /dev/null
+[ -L link.ull ]
+cmp linked.ull user1.ull
