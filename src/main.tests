@@ -184,6 +184,35 @@ test "Reply-To comes before Cc, and a name runs to its last via" with scenarios 
   expect_scan(messages, plan_report(2, 3), "read 3 messages")
 }
 
+// A post to a list of commits, with these other fields.
+fn via_commits(name: Str, fields: [Str]) -> Text {
+  from = "From: {name} via Commits <commits@x.org>\nList-Post: <mailto:commits@x.org>"
+  in_plan([from, fields.join("\n")])
+}
+
+test "a list that sends replies elsewhere has its authors for senders" with scenarios {
+  messages = [
+    via_commits("Ann Lee", ["Reply-To: dev@x.org", "Cc: Ann Lee <ann@y.org>"]),
+    via_commits("Bo", ["Reply-To: dev@x.org", "Cc: Ann Lee <ann@y.org>, Bo <bo@y.org>"]),
+    via_commits("Cy", ["Reply-To: dev@x.org, Cy <cy@y.org>"]),
+  ]
+  expect_scan(messages, plan_report(3, 3), "read 3 messages")
+}
+
+test "X-Original-From comes before a name, and a nameless Reply-To after it" with scenarios {
+  messages = [
+    in_plan(["From: di@y.org"]),
+    via_commits("Di", ["Reply-To: Di <di@y.org>", "Cc: Di <di@home.example>"]),
+    via_commits("Di", ["Reply-To: di@y.org", "Cc: Bo <bo@y.org>"]),
+    via_commits("Di", [
+      "X-Original-From: di@y.org",
+      "Reply-To: Di <di@work.example>",
+      "Cc: Di <di@home.example>",
+    ]),
+  ]
+  expect_scan(messages, plan_report(1, 3), "read 4 messages")
+}
+
 test "says how many of a list's posts have an author who isn't named in Cc" with scenarios {
   messages = [
     via_list(["From: Dev <dev@lists.example>", "Cc: Bo <bo@x.org>"]),
