@@ -158,14 +158,28 @@ test "a post's senders are those of a plain model" (drawn: List<Post>) {
   for post in drawn { expect senders_of(post) == hashes(post.senders()) }
 }
 
-// Few of the posts above get as far as Cc, but all of these do.
-test "Cc gives a list's post just the sender whom From names" (
+// Few of the posts above get as far as comparing names, but all of these do.
+test "Reply-To and Cc give a list's post the sender whom From names" (
   from: posts.Entry,
+  reply_to: posts.Entries,
   cc: posts.Entries,
 ) {
   name = each(posts.Name.all)
-  post = Post { from: posts.Entry { ..from, name, address: :list }, reply_to: :list, cc }
+  post = Post { from: posts.Entry { ..from, name, address: :list }, reply_to, cc }
   expect senders_of(post) == hashes(post.senders())
+
+  to_list = Post { ..post, reply_to: [post.from] }
+  expect senders_of(to_list) == hashes(to_list.senders())
+}
+
+test "wherever replies go, an author who's named is the sender" (others: List<posts.Address>) {
+  name = each("", "Dev", "Zoe")
+  strangers = others.map(address => "Reply-To: {name} <{address.written}>\n")
+  expect read_bytes(concat([
+    "From: Cy via Dev <dev@x.org>\nList-Post: <mailto:dev@x.org>\n",
+    strangers.join(""),
+    "{each("Reply-To", "Cc")}: Cy <cy@x.org>\n",
+  ])).senders == hashes(["cy@x.org"])
 }
 
 test "others in Cc never change a sender" (post: Post, cc: List<posts.Address>) {

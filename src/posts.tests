@@ -32,7 +32,7 @@ pub data Post {
   is_via_list: Bool = true,  // whether " via Dev" follows the name in From
   co_author: Entry? = none,  // in a second From field
   original_from: Address? = none,
-  reply_to: Address? = none,
+  reply_to: Entries = [],
   cc: Entries = [],
 }
 
@@ -53,9 +53,10 @@ pub fn Post.header(self) -> Text {
   if @co_author is some(entry) { header.add("From: {entry.text()}\n") }
   if @has_list_post { header.add("List-Post: <mailto:dev@x.org>\n") }
   if @original_from is some(address) { header.add("X-Original-From: <{address.written}>\n") }
-  if @reply_to is some(address) { header.add("Reply-To: <{address.written}>\n") }
-  for pair in @cc.chunks(2) {
-    header.add("Cc: {pair.map(entry => entry.text()).join(", ")}\n")
+  for (field, entries) in [("Reply-To", @reply_to), ("Cc", @cc)] {
+    for pair in entries.chunks(2) {
+      header.add("{field}: {pair.map(entry => entry.text()).join(", ")}\n")
+    }
   }
 
   header
@@ -80,18 +81,19 @@ fn Post.moved_author(self) -> Address? {
   list_names = @from_entries().filter(entry => entry.0.is_list()).map(entry => entry.1)
   if not @has_list_post or list_names.is_empty() { return none }
 
-  for field in [@original_from, @reply_to] {
-    if field is some(address) and address.is_person() { return address }
-  }
+  if @original_from is some(address) and address.is_person() { return address }
 
   for words in list_names {
     if words.find_last_where(word => word == "via") is some(at) and at > 0 {
-      named = @cc.filter(entry => entry.address.is_person() and entry.name.words() == words[..at])
-      return named.first()?.address
+      for entry in @reply_to + @cc {
+        if entry.address.is_person() and entry.name.words() == words[..at] { return entry.address }
+      }
+
+      break
     }
   }
 
-  none
+  @reply_to.first_where(entry => entry.address.is_person())?.address
 }
 
 // Returns their addresses in normal form.
