@@ -50,14 +50,18 @@ None.
 - Words with no `@` just before a named address are part of its name, as in `Lee, Ann <ann@x>`. But
   words that end in ` at ` and a domain with a dot are an address, even there.
 - The address in a message's List-Post isn't one of its recipients. If that address is in From, the
-  sender is the first other address in X-Original-From or Reply-To, if there is one.
-- If there's none, and the list's name in From has ` via ` in it, the author's name is what comes
-  before the last ` via `. The sender is then the first address in Cc, other than the list's, that
-  has exactly that name. If none has, or the name is blank, the sender is still taken from From.
+  sender is the first address, other than the list's:
+  1. in X-Original-From;
+  2. or else with exactly the author's name, in Reply-To and then in Cc;
+  3. or else in Reply-To, whatever its name.
+
+  If there's none, the sender is still taken from From.
+- The author's name is what comes before the last ` via ` of the list's name in From. If there's no
+  ` via `, or what comes before it is blank, no address has that name.
 - Names are compared with their encoded words decoded and all their double quotes dropped. A tab,
   which folding a line can leave, counts as a space. Capitals and single quotes matter.
 - A comment isn't a name. In `dev@x (Ann via Dev)` or `ann@x (Ann)`, the address has no name, so
-  such an author isn't found in Cc, and is reported as hidden.
+  such an author isn't found by name.
 - A message has a hidden author when its sender is still taken from From, although From holds its
   List-Post address or, once decoded, has ` via ` anywhere in it. Here too a tab counts as a space,
   and `via` is in lower case. If From has no address, the message is only reported as having no

@@ -101,13 +101,13 @@ fn find_senders(headers: Header, list: Person?) -> (List<Person>, Bool) {
 
 // To pass DMARC, a list may put itself in From, and move the author to one of the other fields.
 fn moved_author(headers: Header, list: Person?) -> Person? {
-  for field in ["x-original-from", "reply-to"] {
-    if people(headers, [field]).first_where(author => author != list) is some(author) {
-      return author
-    }
-  }
+  first_other(headers, "x-original-from", list)
+    else author_by_name(headers, list)
+    else first_other(headers, "reply-to", list)
+}
 
-  author_in_cc(headers, list)
+fn first_other(headers: Header, field: Str, list: Person?) -> Person? {
+  people(headers, [field]).first_where(author => author != list)
 }
 
 // What a list puts between the author's name and its own, as in `Ann via Dev`.
@@ -119,21 +119,23 @@ fn has_via(value: [u8]) -> Bool {
     and untabbed(mime.decode_header_text(value)).contains(via)
 }
 
-// Others are in Cc too, in any order, so only the name tells which of them is the author.
-fn author_in_cc(headers: Header, list: Person?) -> Person? {
+// Others are in Reply-To and Cc too, in any order, so only the name tells which is the author.
+fn author_by_name(headers: Header, list: Person?) -> Person? {
   claim result is none or result != list
 
   name = try name_before_via(headers, list)
   if name.is_blank() { return none }  // It would match an address that has no name.
 
   var author: Person? = none
-  headers.each_mailbox("cc", mailbox => {
-    invariant author is none or author != list
+  for field in ["reply-to", "cc"] {
+    headers.each_mailbox(field, mailbox => {
+      invariant author is none or author != list
 
-    if author is none and plain_name(mailbox) == name and person(mailbox.address) != list {
-      author = person(mailbox.address)
-    }
-  })
+      if author is none and plain_name(mailbox) == name and person(mailbox.address) != list {
+        author = person(mailbox.address)
+      }
+    })
+  }
 
   author
 }

@@ -167,7 +167,7 @@ test "an author is found anywhere in Cc, however the name is written" with scena
   expect_scan(messages, plan_report(2, 4), "read 4 messages")
 }
 
-test "Reply-To comes before Cc, and a name runs to its last via" with scenarios {
+test "a name in Reply-To comes before one in Cc, and a name runs to its last via" with scenarios {
   messages = [
     in_plan([
       "From: Ann via Dev <dev@lists.example>",
