@@ -213,6 +213,33 @@ test "X-Original-From comes before a name, and a nameless Reply-To after it" wit
   expect_scan(messages, plan_report(1, 3), "read 4 messages")
 }
 
+const two_links =
+  "List-Post: <mailto:dev@lists.x.org>, <https://x.org/post>,\n <mailto:Dev@x.org?subject=hi>"
+
+test "a list is recognized by its second address" with scenarios {
+  messages = [
+    in_plan(["From: Ann <dev@x.org>", "Reply-To: ann@y.org", "To: dev@x.org", two_links]),
+    in_plan([
+      "From: Bo <dev@x.org>",
+      "Reply-To: dev@lists.x.org, bo@y.org",
+      "To: dev@lists.x.org",
+      two_links,
+    ]),
+    in_plan(["From: Ed <dev@x.org>", "Reply-To: dev@lists.x.org", two_links]),
+  ]
+  expect_scan(messages, plan_report(3, 3), "read 3 messages, 1 with a hidden author")
+}
+
+test "a list is recognized by a masked link, or a folded one" with scenarios {
+  masked = "To: dev at x.org\nList-Post: <mailto:dev at x.org>"
+  messages = [
+    in_plan(["From: Cy <dev at x.org>", "Reply-To: cy at y.org", masked]),
+    in_plan(["From: Di <dev at x.org>", "Reply-To: di at y.org", masked]),
+    in_plan(["From: ann@y.org", "To: dev@x.org", "List-Post: <mailto:dev@\n x.org>"]),
+  ]
+  expect_scan(messages, plan_report(3, 3), "read 3 messages")
+}
+
 test "says how many of a list's posts have an author who isn't named in Cc" with scenarios {
   messages = [
     via_list(["From: Dev <dev@lists.example>", "Cc: Bo <bo@x.org>"]),
