@@ -223,6 +223,53 @@ test "a list isn't a recipient when its link has escapes" {
     == hashes(["bo@x"])
 }
 
+// A link can be folded at a space, and also at a ~.
+table Link     | text: Str                                  | address: Str {
+  plain        | "<~mail~to:~d~ev~@~x.~org~>"               | "dev@x.org"
+  with_query   | "<MAILTO:Dev@lists.x.org~?subject=a at b>" | "dev@lists.x.org"
+  at_in_name   | "<mailto:ch~at~@x.org>"                    | "chat@x.org"
+  escaped      | "<mailto:c%2~B%2B~%40x.org>"               | "c++@x.org"
+  local        | "<mailto:lo~c~al>"                         | "local"
+  masked       | "<mailto:~us~ers at ~x.~org~>"             | "users@x.org"
+  capitals     | "<mailto:News+a AT x.org?subject=hi>"      | "news at x.org"
+  escaped_mask | "<mailto:bugs%20at%20~x.org>"              | "bugs at x.org"
+  translated   | "<mailto:lista en x.org>"                  | "lista en x.org"
+  spelled_out  | "<mailto:help at x dot org>"               | "help at x dot org"
+  commented    | "<mailto:jobs@x.org (Our jobs)> (or else)" | "jobs@x.org"
+  two_in_one   | "<mailto:a@x.org,~b@x.org>"                | "a@x.org, b@x.org"
+}
+
+test "every link gives an address of the list, and nothing else does" (
+  links: List<Link>,
+  folds: [Bool; 7],
+) {
+  others = "<https://x.org/post>, <mailto:>, (<mailto:bo@x.org>) <news:bo@x.org>"
+  fold = each("\r\n ", "\r\n\t", "\r\n    ")
+  var field = "List-Post:"
+  for at, c in " {others}, {links.first_items(20).map(link => link.text).join(", ")}".char_list() {
+    if c is ' ' | '~' and folds[at % 7] { field.add(fold) } else if c != '~' { field.push_char(c) }
+  }
+
+  for link in Link.all {
+    from = "From: Ann <{link.address.cut(',').0}>"
+    sent = read_header([field, from, "To: {link.address}, bo@x.org"])
+    moved = read_header([field, from, "Reply-To: {link.address}, ann@y.org"])
+    if links.first_items(20).has(link) {
+      expect sent.recipients == hashes(["bo@x.org"]) and sent.has_hidden_author
+      expect moved.senders == hashes(["ann@y.org"]) and not moved.has_hidden_author
+    } else {
+      expect sent == read_header([from, "To: {link.address}, bo@x.org"])
+      expect moved == read_header([from])
+    }
+  }
+}
+
+test "a list is recognized by a link that's masked just as its address is" {
+  list = "dev{each(" en ", " на ", "(a)", " (at) ", "[at]", " [at] ", " _at_ ", "  at  ")}x.org"
+  expect read_header(["List-Post: <mailto:{list}>", "To: {list}, bo@x"]).recipients
+    == hashes(["bo@x"])
+}
+
 fn sent_at(date: Str) -> Text {
   message = mbox.Message { bytes: concat(["Date: {date}\n\n"]), received_at: Moment.epoch() }
   Mail.read(message).sent_at.map(moment => time.format(moment)) else "none"

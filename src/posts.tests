@@ -15,6 +15,7 @@ pub table Name | text: Str {
 pub table Address | written: Str     | normal: Str? {
   list            | "dev@x.org"      | "dev@x.org"
   respelled_list  | "Dev+a at X.org" | "dev@x.org"
+  lists_other     | "dev@l.x.org"    | "dev@l.x.org"
   ann             | "ann@x.org"      | "ann@x.org"
   bo              | "Bo+dev@x.org"   | "bo@x.org"
   empty           | ""               | none
@@ -51,7 +52,10 @@ fn Entry.text(self, suffix: Str = "") -> Text {
 pub fn Post.header(self) -> Text {
   var header = "From: {@from.text(if @is_via_list { " via Dev" } else { "" })}\n"
   if @co_author is some(entry) { header.add("From: {entry.text()}\n") }
-  if @has_list_post { header.add("List-Post: <mailto:dev@x.org>\n") }
+  if @has_list_post {
+    header.add("List-Post: <mailto:dev@x.org>, <mailto:dev at l.x.org>\n")
+  }
+
   if @original_from is some(address) { header.add("X-Original-From: <{address.written}>\n") }
   for (field, entries) in [("Reply-To", @reply_to), ("Cc", @cc)] {
     for pair in entries.chunks(2) {
@@ -62,7 +66,7 @@ pub fn Post.header(self) -> Text {
   header
 }
 
-fn Address.is_list(self) -> Bool { @normal == "dev@x.org" }
+fn Address.is_list(self) -> Bool { @normal == "dev@x.org" or @normal == "dev@l.x.org" }
 
 fn Address.is_person(self) -> Bool { @normal is not none and not @is_list() }
 
