@@ -29,6 +29,7 @@ None.
 12. The CSV has the same rows and numbers as the report.
 13. `--csv` never replaces anything but an empty file or an earlier CSV.
 14. `merge --save` never loses anything from the file that it replaces.
+15. No address in List-Post's links is a recipient, or passes unwarned for an author.
 
 ## Other rules that a user would notice
 - A participant is anyone who wrote a message or was sent one. Senders are also counted by
@@ -49,8 +50,12 @@ None.
   stands for it, once the quotes and backslashes are gone.
 - Words with no `@` just before a named address are part of its name, as in `Lee, Ann <ann@x>`. But
   words that end in ` at ` and a domain with a dot are an address, even there.
-- The address in a message's List-Post isn't one of its recipients. If that address is in From, the
-  sender is the first address, other than the list's:
+- Every `mailto:` link in a message's first List-Post field gives an address of its list, or several
+  with commas between them. An address that isn't in such a link, in angle brackets, isn't the
+  list's.
+- A link may be masked, and may be folded anywhere but inside a mask's word. If more than the ` at `
+  is masked, or the mask is another, as in `dev en x.org`, it may only be folded at its spaces.
+- If one of the list's addresses is in From, the sender is the first address that isn't one of them:
   1. in X-Original-From;
   2. or else with exactly the author's name, in Reply-To and then in Cc;
   3. or else in Reply-To, whatever its name.
@@ -62,10 +67,10 @@ None.
   which folding a line can leave, counts as a space. Capitals and single quotes matter.
 - A comment isn't a name. In `dev@x (Ann via Dev)` or `ann@x (Ann)`, the address has no name, so
   such an author isn't found by name.
-- A message has a hidden author when its sender is still taken from From, although From holds its
-  List-Post address or, once decoded, has ` via ` anywhere in it. Here too a tab counts as a space,
-  and `via` is in lower case. If From has no address, the message is only reported as having no
-  sender.
+- A message has a hidden author when its sender is still taken from From, although From holds one
+  of its list's addresses or, once decoded, has ` via ` anywhere in it. Here too a tab counts as a
+  space, and `via` is in lower case. If From has no address, the message is only reported as having
+  no sender.
 - An address in a people file is read as it would be in From. So spaces around it and comments in it
   are dropped, git's `<ann@laptop.(none)>` matches mail from that address, and `< >` and `<"">` are
   empty.
@@ -80,8 +85,8 @@ None.
 - Joined addresses are counted as whichever of their normal forms comes first in byte order. Any
   address that's joined to a robot is a robot.
 - Senders and recipients are found before the people file is applied. So naming a list as a robot
-  loses no post whose author was found, and a list's other addresses are still recipients unless
-  they're named as robots.
+  loses no post whose author was found, and a list's addresses that aren't in List-Post are still
+  recipients unless they're named as robots.
 - A message that has senders, all of them robots, is left out. It makes no row, its recipients
   aren't counted, and it gives no thread its date or subject. Replies to it count in the thread that
   they name. The summary's other numbers still include it.
@@ -102,8 +107,8 @@ None.
 - Of a thread's earliest messages, the one whose subject comes first in byte order gives the
   subject. There a tab is still a tab, and so comes before a space.
 - Subjects are cut to 200 bytes. So are thread IDs, which then end in `#` and a hash.
-- Only the first 64 KB of a Date, Subject, List-Post or ID field is read, so an ID that ends after
-  that isn't found.
+- Only the first 64 KB of a Date, Subject, List-Post or ID field is read, so an ID or a link that
+  ends after that isn't found.
 - A list of addresses is read in full, 64 KB at a time. One entry that's longer than that is
   skipped, or is taken for several if it has commas or semicolons inside it.
 - A file that stops so early that its first line isn't a separator is refused as not an mbox file.

@@ -5,6 +5,7 @@ import extra/mbox
 import extra/mime
 import ./address
 import ./header { Header }
+import ./list_post
 
 // The hash of a normalized address. Saved registers depend on it, so it must never change.
 pub type Person = u64
@@ -66,32 +67,27 @@ fn people(headers: Header, fields: [Str]) -> List<Person> {
   named
 }
 
-fn recipients(headers: Header, list: Person?) -> List<Person> {
+fn recipients(headers: Header, list: Set<Person>) -> List<Person> {
+  claim every recipient in result { not list.has(recipient) }
+
   var named = people(headers, ["to", "cc", "bcc"])
-  named.retain(person => person != list)
+  named.retain(person => not list.has(person))
   named
 }
 
-// The address of the list that passed the message on (RFC 2369), which isn't a person.
-fn mailing_list(headers: Header) -> Person? {
-  for link in mime.parse_message_ids(try headers.get("list-post")) {
-    lower = link.lower_ascii()
-    written = (lower.strip_prefix("mailto:") else continue).cut('?').0
-
-    // Some lists don't escape their address, so a % may be just a %.
-    return person(written.percent_decode() else written)
-  }
-
-  none
+// The addresses of the list that passed the message on, which isn't a person.
+fn mailing_list(headers: Header) -> Set<Person> {
+  field = headers.get("list-post") else return Set()
+  Set.of(list_post.addresses(field).filter_map(written => person(written)))
 }
 
 // Returns the senders, and whether they stand in for an author who wasn't found.
-fn find_senders(headers: Header, list: Person?) -> (List<Person>, Bool) {
+fn find_senders(headers: Header, list: Set<Person>) -> (List<Person>, Bool) {
   // The list never passes for an author.
-  claim if result.0.any(sender => sender == list) { result.1 }
+  claim if result.0.any(sender => list.has(sender)) { result.1 }
 
   from = people(headers, ["from"])
-  is_from_list = from.any(sender => sender == list)
+  is_from_list = from.any(sender => list.has(sender))
   if is_from_list and moved_author(headers, list) is some(author) { return ([author], false) }
 
   // An archive may have dropped List-Post, and put the name in a comment.
@@ -100,14 +96,14 @@ fn find_senders(headers: Header, list: Person?) -> (List<Person>, Bool) {
 }
 
 // To pass DMARC, a list may put itself in From, and move the author to one of the other fields.
-fn moved_author(headers: Header, list: Person?) -> Person? {
+fn moved_author(headers: Header, list: Set<Person>) -> Person? {
   first_other(headers, "x-original-from", list)
     else author_by_name(headers, list)
     else first_other(headers, "reply-to", list)
 }
 
-fn first_other(headers: Header, field: Str, list: Person?) -> Person? {
-  people(headers, [field]).first_where(author => author != list)
+fn first_other(headers: Header, field: Str, list: Set<Person>) -> Person? {
+  people(headers, [field]).first_where(author => not list.has(author))
 }
 
 // What a list puts between the author's name and its own, as in `Ann via Dev`.
@@ -120,8 +116,8 @@ fn has_via(value: [u8]) -> Bool {
 }
 
 // Others are in Reply-To and Cc too, in any order, so only the name tells which is the author.
-fn author_by_name(headers: Header, list: Person?) -> Person? {
-  claim result is none or result != list
+fn author_by_name(headers: Header, list: Set<Person>) -> Person? {
+  claim if result is some(found) { not list.has(found) }
 
   name = try name_before_via(headers, list)
   if name.is_blank() { return none }  // It would match an address that has no name.
@@ -129,10 +125,13 @@ fn author_by_name(headers: Header, list: Person?) -> Person? {
   var author: Person? = none
   for field in ["reply-to", "cc"] {
     headers.each_mailbox(field, mailbox => {
-      invariant author is none or author != list
+      invariant if author is some(found) { not list.has(found) }
 
-      if author is none and plain_name(mailbox) == name and person(mailbox.address) != list {
-        author = person(mailbox.address)
+      if author is none
+          and plain_name(mailbox) == name
+          and person(mailbox.address) is some(named)
+          and not list.has(named) {
+        author = named
       }
     })
   }
@@ -140,11 +139,12 @@ fn author_by_name(headers: Header, list: Person?) -> Person? {
   author
 }
 
-fn name_before_via(headers: Header, list: Person?) -> Text? {
+fn name_before_via(headers: Header, list: Set<Person>) -> Text? {
   var name: Text? = none
   headers.each_mailbox("from", mailbox => {
     if name is none
-        and person(mailbox.address) == list
+        and person(mailbox.address) is some(sender)
+        and list.has(sender)
         and plain_name(mailbox).cut_last_text(via) is (before, some(_)) {
       name = before
     }

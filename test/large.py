@@ -100,6 +100,7 @@ HUGE_HEADERS = [
     (b"References: <0@id>", b"<a>", 2),
     (b"In-Reply-To: <", b"a", 2),
     (b"List-Post: ", b"<a>", 2),
+    (b"List-Post: ", b"<mailto:a at b>", 2),
     (b"Subject: ", b"\x80", 2),
     (b"Date: ", b"\x80", 2),
     (b"Subject: \x80\nContent-Type: text/plain", b";a=b", 2),
