@@ -258,6 +258,18 @@ test "says how many authors are hidden in a downloaded archive" with scenarios {
   expect_scan(messages, plan_report(2, 2), "read 3 messages, 2 with a hidden author")
 }
 
+test "a plus-tag doesn't split or join people whose @ is masked in another language"
+    with scenarios {
+  (senders, people) = each(
+    ("ann en x.org (Ann); ann+lists en x.org (Ann); Ann+a+b en X.org (Ann)", 1),
+    ("ann+a en x.org (Ann); ann+b en y.org (Another)", 2),
+    ("ann en x.org (Ann); ann@x.org; ann+lists at x.org (Ann)", 2),
+    ("root; root+cron", 1),
+  )
+  messages = senders.split(';').map(sender => in_plan(["From: {sender}"]))
+  expect_scan(messages, plan_report(people, people), "read {messages.size} messages")
+}
+
 test "a mailbox that stops in a line is counted and saved, with a warning" with scenarios {
   cut = in_plan(["From: ann@x.org"])
     + in_plan(["From: bo@x.org"]).replace("Hello\n\n", "I think that we sh")
