@@ -150,6 +150,17 @@ proof fn local_tag_is_dropped(name: [Char], tag: [Char]) {
   claim untagged(unmasked(name + ['+'] + tag)) == untagged(unmasked(name))
 }
 
+// Under any other mask that begins with a space, as in `ann+tag en x.org`, a tag is dropped and
+// nothing else is. So the address is the same person as without it, and keeps its domain.
+pub proof fn a_tag_before_a_space_is_ignored(name: [Char], tag: [Char], rest: [Char]) {
+  require every c in name + tag { folds_cleanly(c) and c != '@' and c != ' ' }
+  require any c in name { not is_quoting(c) }
+  require every c in rest { folds_cleanly(c) }, not rest.has('@')
+  require not is_masked([' '] + respelled(rest))
+  claim normal_form(name + ['+'] + tag + [' '] + rest) == normal_form(name + [' '] + rest)
+  claim normal_form(name + [' '] + rest) == normal_form(name) + [' '] + respelled(rest)
+}
+
 // `name` may have a tag, so by `a_tag_is_ignored`, a masked address's tag is ignored too.
 pub proof fn a_mask_is_ignored(name: [Char], domain: [Char]) {
   require every c in name { folds_cleanly(c) }, every c in domain { folds_cleanly(c) }

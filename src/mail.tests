@@ -99,6 +99,32 @@ test "an address and its normal form are one person" (parts: List<Part>) {
   expect person(Text.from_chars(address.normalize(written.char_list()))) == person(written)
 }
 
+table Spaced | text: Str {
+  english    | " at "
+  spanish    | " en "
+  russian    | " на "
+  wide       | " ＠ "
+  bracketed  | " [at] "
+  two_words  | " at the "
+}
+
+data Masked { is_ann: Bool, tag: u8?, mask: Spaced, is_at_x: Bool }
+
+fn Masked.person(self) -> List<Person> {
+  name = if @is_ann { "ann" } else { "+15550100" }
+  tag = @tag.map(number => "+{number}") else ""
+  domain = if @is_at_x { "x.org" } else { "x+y.org" }
+  read_header(["From: {name}{tag}{@mask.text}{domain} (Someone)"]).senders
+}
+
+test "masked addresses are one person just when they differ in their tags alone" (
+  a: Masked,
+  tag: u8?,
+) {
+  b = Masked { is_ann: each(true, false), tag, mask: each(Spaced.all), is_at_x: each(true, false) }
+  expect (a.person() == b.person()) == (Masked { ..a, tag } == b)
+}
+
 fn read_bytes(header: [u8]) -> Mail { Mail.read(mbox.Message { bytes: concat([header, "\n\n"]) }) }
 
 test "two addresses in Latin-1 are two people, though no charset is named" {
