@@ -5,7 +5,8 @@ None.
 
 ## Rules that must always hold
 1. Nobody is counted twice because of a plus-tag, or because of case, which is folded a letter at a
-   time. Normalizing an address that's already normalized leaves it unchanged.
+   time. Normalizing an address that's already normalized leaves it unchanged. Here and in rule 2,
+   a tag is what the rules below take for one, which can be too much or too little.
 2. Addresses that differ in their name or their domain stay different people, unless the people file
    joins them. Then they're one person everywhere, and a robot is nobody.
 3. A merge keeps the larger value in each slot, and never lowers a register. A slot's value is its
@@ -38,6 +39,10 @@ None.
   senders, and a thread can show more people than `all`.
 - A plus-tag runs from the first `+` to the last `@`. A `+` that begins an address is part of its
   name, as in `+15550100@sms.example`.
+- In an address with no `@` and no ` at `, a tag is only looked for before the first space, and ends
+  there, or at the address's end if it has none. A tab isn't a space here, and extra/mime drops a
+  space that follows a dot. So `ann lee+a en x.org` keeps its tag, and `ann+jr. en x.org` loses its
+  ` en`.
 - Case is folded in any script, but a letter at a time, so `yılmaz` and `YILMAZ` are two people, as
   are `straße` and `STRASSE`. An address's quotes and backslashes are dropped. Dots are kept.
 - A malformed address is taken as extra/mime finds it. So `'ann@x'`, `Ann Lee ann@x` and
@@ -138,6 +143,9 @@ None.
 - To take its turn, a merge locks the file, and makes an empty one if there's none. A crash or a
   full disk at that last step can leave the empty file behind.
 - Files that an earlier version saved still merge, and they keep that version's mistakes. Earlier
-  versions counted the list in place of an author in Cc, and misread some masked addresses,
-  addresses that weren't UTF-8, dates with a long zone and replies from MH. So a merge with an old
-  file can count a list as a sender, or a person twice or in a wrong row.
+  versions counted a list in place of a named author, missed a list's second or masked address, and
+  misread some masked addresses and their tags, addresses that weren't UTF-8, dates with a long zone
+  and replies from MH. So a merge with an old file can count a list as a person, or a person twice
+  or in a wrong row. `merge --save` won't drop such mistakes from the file that it replaces.
+- Earlier versions read `<ann+a en x.org>` in a people file as `<ann>`. So a run that they saved
+  with such a line disagrees with a new run that has the same line, and by rule 4 they don't merge.

@@ -8,7 +8,10 @@ pub fn normalize(address: [Char]) -> List<Char> {
 
   // The quoting has to go first, or dropping it could leave a mask behind.
   plain = unmask(address.map(c => fold_char(c)).filter(c => not is_quoting(c)))
-  name_end = plain.find_last_where(c => c == '@') else plain.size
+
+  // Other masks vary, as in `ann en example.org`, so the first space is taken to begin one.
+  name_end =
+    plain.find_last_where(c => c == '@') else plain.find_where(c => c == ' ') else plain.size
 
   // A plus that comes first is part of the name, or +15550100@sms.example and every other phone
   // number at that gateway would be one person.
@@ -72,7 +75,8 @@ spec fn unmasked(address: [Char]) -> [Char] {
 }
 
 spec fn untagged(address: [Char]) -> [Char] {
-  name_end = address.find_last_where(c => c == '@') else address.size
+  name_end =
+    address.find_last_where(c => c == '@') else address.find_where(c => c == ' ') else address.size
   if name_end > 0 and address[1..name_end].find_where(c => c == '+') is some(at) {
     address[..at + 1] + address[name_end..]
   } else {
@@ -159,6 +163,38 @@ pub proof fn a_tag_before_a_space_is_ignored(name: [Char], tag: [Char], rest: [C
   require not is_masked([' '] + respelled(rest))
   claim normal_form(name + ['+'] + tag + [' '] + rest) == normal_form(name + [' '] + rest)
   claim normal_form(name + [' '] + rest) == normal_form(name) + [' '] + respelled(rest)
+
+  prove respelled(['+']) == ['+'] and respelled([' ']) == [' ']
+
+  // Each address is respelled a piece at a time.
+  respelled_join(name, ['+'])
+  respelled_join(name + ['+'], tag)
+  respelled_join(name + ['+'] + tag, [' '])
+  respelled_join(name + ['+'] + tag + [' '], rest)
+  respelled_join(name, [' '])
+  respelled_join(name + [' '], rest)
+
+  prove every c in respelled(name) { c != '@' and c != ' ' }
+  prove every c in respelled(tag) { c != '@' and c != ' ' }
+  prove respelled(name).size > 0
+  respelling_adds_no_at(rest)
+  only_the_first_word_changes(respelled(name), respelled(rest))
+  only_the_first_word_changes(respelled(name) + ['+'] + respelled(tag), respelled(rest))
+  local_tag_is_dropped(respelled(name), respelled(tag))
+}
+
+proof fn only_the_first_word_changes(word: [Char], rest: [Char]) {
+  require every c in word { c != '@' and c != ' ' }
+  require not rest.has('@'), not is_masked([' '] + rest)
+  claim untagged(unmasked(word + [' '] + rest)) == untagged(unmasked(word)) + [' '] + rest
+
+  spec whole = word + [' '] + rest
+  prove every at in 0..whole.size { not has_mask_at(whole, at) } by {
+    prove if at >= word.size { not has_mask_at([' '] + rest, at - word.size) }
+  }
+
+  prove unmasked(whole) == whole and unmasked(word) == word
+  prove whole.find_where(c => c == ' ') == word.size
 }
 
 // `name` may have a tag, so by `a_tag_is_ignored`, a masked address's tag is ignored too.

@@ -19,6 +19,10 @@ test normalized {
   `"ann+me at work" at x.org`  => "ann@x.org"
   `"ann at home" at x.org`     => "ann at home@x.org"
   `"ann at home"@x.org`        => "ann at home@x.org"
+  "Ann+a+b en X.org"           => "ann en x.org"
+  "ann en x+y.org"             => "ann en x+y.org"
+  "ann lee+a en x.org"         => "ann lee+a en x.org"
+  "ann+a[at]x.org"             => "ann"
   "@"                          => "@"
   ""                           => ""
 }
