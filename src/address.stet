@@ -124,9 +124,7 @@ pub proof fn a_tag_is_ignored(name: [Char], tag: [Char], domain: [Char]) {
   respelled_join(name, ['+'])
   respelled_join(name + ['+'], tag)
   respelled_join(name + ['+'] + tag, ['@'])
-  respelled_join(name + ['+'] + tag + ['@'], domain)
   respelled_join(name, ['@'])
-  respelled_join(name + ['@'], domain)
 
   // Respelling gives the domain no @ of its own, and leaves something of the name.
   respelling_adds_no_at(domain)
@@ -143,9 +141,7 @@ pub proof fn a_local_tag_is_ignored(name: [Char], tag: [Char]) {
   prove respelled(['+']) == ['+']
 
   respelled_join(name, ['+'])
-  prove every c in respelled(name) { c != '@' and c != ' ' }
   prove every c in respelled(tag) { c != '@' and c != ' ' }
-  prove respelled(name).size > 0
   local_tag_is_dropped(respelled(name), respelled(tag))
 }
 
@@ -170,9 +166,7 @@ pub proof fn a_tag_before_a_space_is_ignored(name: [Char], tag: [Char], rest: [C
   respelled_join(name, ['+'])
   respelled_join(name + ['+'], tag)
   respelled_join(name + ['+'] + tag, [' '])
-  respelled_join(name + ['+'] + tag + [' '], rest)
   respelled_join(name, [' '])
-  respelled_join(name + [' '], rest)
 
   prove every c in respelled(name) { c != '@' and c != ' ' }
   prove every c in respelled(tag) { c != '@' and c != ' ' }
@@ -189,12 +183,7 @@ proof fn only_the_first_word_changes(word: [Char], rest: [Char]) {
   claim untagged(unmasked(word + [' '] + rest)) == untagged(unmasked(word)) + [' '] + rest
 
   spec whole = word + [' '] + rest
-  prove every at in 0..whole.size { not has_mask_at(whole, at) } by {
-    prove if at >= word.size { not has_mask_at([' '] + rest, at - word.size) }
-  }
-
-  prove unmasked(whole) == whole and unmasked(word) == word
-  prove whole.find_where(c => c == ' ') == word.size
+  prove every at in 0..whole.size { not has_mask_at(whole, at) }
 }
 
 // `name` may have a tag, so by `a_tag_is_ignored`, a masked address's tag is ignored too.
