@@ -1,7 +1,9 @@
 # Notes
 
 ## Open questions about the spec
-None.
+- Should `scan --save` take turns with merges into the same file? It was to stay as it is, so it
+  doesn't. If it saves in the instant between a merge's comparison and that merge's own save, its
+  registers are lost, which falls short of rule 14.
 
 ## Rules that must always hold
 1. Nobody is counted twice because of a plus-tag, or because of case, which is folded a letter at a
@@ -24,9 +26,9 @@ None.
 8. Being in Cc makes someone a sender only when the list's From gives their name.
 9. A message whose author is known to be hidden is never counted without a warning.
 10. A subject of ordinary text is readable in the report, however it was folded, after `scan` and
-    after `merge`.
+    after `merge`, if its charset is known.
 11. No subject or ID can add a line to the report, or control the terminal. Nor can one add a row or
-    a column to the CSV.
+    a column to the CSV, when that's split at commas alone.
 12. The CSV has the same rows and numbers as the report.
 13. `--csv` never replaces anything but an empty file or an earlier CSV.
 14. `merge --save` never loses anything from the file that it replaces.
@@ -38,7 +40,9 @@ None.
 - Each estimate is made by itself. So now and then a thread shows one participant fewer than it has
   senders, and a thread can show more people than `all`.
 - A plus-tag runs from the first `+` to the last `@`. A `+` that begins an address is part of its
-  name, as in `+15550100@sms.example`.
+  name, as in `+15550100@sms.example`. Any other is taken for a tag, so `FAX=+1555@gw.x` and
+  `FAX=+1666@gw.x` are one person, as Exchange's `IMCEAEX-` addresses can be. A people file can't
+  part them.
 - In an address with no `@` and no ` at `, a tag is only looked for before the first space, and ends
   there, or at the address's end if it has none. A tab isn't a space here, and extra/mime drops a
   space that follows a dot. So `ann lee+a en x.org` keeps its tag, and `ann+jr. en x.org` loses its
@@ -50,7 +54,9 @@ None.
   are one person, and `<Undisclosed-Recipient:;>` is a person. So is a list that a message's
   List-Post doesn't name.
 - A header's bytes are read in the charset that its Content-Type names. If they aren't UTF-8 after
-  that, they're taken for Windows-1252.
+  that, they're taken for Windows-1252. A multipart message's header names none, so there raw
+  ISO-2022-JP makes a subject unreadable, and a name in it can make false senders.
+- If a mailbox's lines end in CR CR LF, an address that ends a line keeps a CR, and is someone else.
 - Mailman's `ann at example.org` is `ann@example.org`. In an address with no `@`, the last ` at `
   stands for it, once the quotes and backslashes are gone.
 - Words with no `@` just before a named address are part of its name, as in `Lee, Ann <ann@x>`. But
@@ -76,9 +82,14 @@ None.
   of its list's addresses or, once decoded, has ` via ` anywhere in it. Here too a tab counts as a
   space, and `via` is in lower case. If From has no address, the message is only reported as having
   no sender.
+- Other lists' authors count as one sender, with no warning. That's so if the address that's taken
+  for the author is another list's, as after a post through two lists, or if From has neither sign
+  of a list, as in `"Ann" (via Dev) <dev-request@x.org>` where List-Post names `dev@x.org`.
 - An address in a people file is read as it would be in From. So spaces around it and comments in it
   are dropped, git's `<ann@laptop.(none)>` matches mail from that address, and `< >` and `<"">` are
-  empty.
+  empty. Its tag is dropped too, so `! <ann+ci@x.org>` leaves out all of Ann's mail.
+- Some slips in a people file get no warning. A `!` after a no-break space or a late byte-order mark
+  names no robot, `<ci@x.org, bot@x.org>` isn't two addresses, and `<*@x.org>` isn't a pattern.
 - A line of a people file is refused if it has no address, an empty one, a `<` that isn't closed
   before the next `<` or the line's end, or bytes that aren't UTF-8, even in its comment. A line
   with only spaces, tabs or a comment is skipped, whatever bytes the comment has. Only the first bad
@@ -96,10 +107,13 @@ None.
   aren't counted, and it gives no thread its date or subject. Replies to it count in the thread that
   they name. The summary's other numbers still include it.
 - Months are in UTC, by the Date field. A date with no known zone is taken as UTC. If Date can't be
-  read, the separator line's date is used, and failing that the month is `undated`.
+  read, the separator line's date is used, with no warning, and failing that the month is `undated`.
+  `2020-03-05 10:00:00` and `Di, 5 Mai 2020 10:00:00 +0200` can't be read, and nor can a separator's
+  date that has a zone's name or no seconds.
 - A message's thread is the first ID in its References, or else in its In-Reply-To, or else its own.
   A reply to a reply that has no References, or whose mail program dropped the first of them, is
-  listed as a separate thread. Months aren't affected.
+  listed as a separate thread. So is one whose parent's ID has no angle brackets, or is encoded.
+  Replies that share a placeholder, such as Elm's `<no.id>`, share a row. Months aren't affected.
 - A message with no ID in angle brackets counts in its month, and in no thread. Standard error says
   how many messages had no sender, date or ID, and the exit code is still 0.
 - An author's address isn't taken for an ID in `Message from Bo <bo@x> of DATE <ID>`,
@@ -107,8 +121,12 @@ None.
 - The record that Dovecot and Alpine keep at the top of a folder isn't counted. It has an X-IMAP
   field, and FOLDER INTERNAL DATA in its subject.
 - Content-Length is ignored. So in a mailbox whose bodies aren't quoted, as Mutt's and Dovecot's
-  aren't, a body line that looks just like a separator begins a new message. A patch that's pasted
-  in with its `From ` line counts as mail, with its own sender and month.
+  aren't, a body line that extra/mbox takes for a separator begins a new message. That can be prose,
+  such as `From 9:00 to 17:00 on 5 March 2024 the server is down.` A patch that's pasted in with its
+  `From ` line counts as mail, with its own sender and month.
+- After a mailbox's first message, a separator of an unknown form, such as `From MAILER-DAEMON`, is
+  taken for part of a body, and its message is lost with no warning. Joining mailboxes in a pipe can
+  lose mail in that way, or after one that has no last line feed.
 - Of a thread's earliest messages, the one whose subject comes first in byte order gives the
   subject. There a tab is still a tab, and so comes before a space.
 - Subjects are cut to 200 bytes. So are thread IDs, which then end in `#` and a hash.
@@ -128,7 +146,9 @@ None.
   of its headings may be in quotes, but its separators are all commas or all semicolons, and its
   byte-order mark is UTF-8's. A file that has only that mark, or only blank lines, isn't empty.
 - A CSV file that's refused, or whose folder can't be written, is reported before any input is read,
-  so there's no summary and nothing is saved. FILE can't be a pipe or a terminal.
+  so there's no summary and nothing is saved. But if it only shares a file with `--save` by a link
+  that leads nowhere yet, it's refused once the registers have been saved there. FILE can't be a
+  pipe or a terminal.
 - With both `--save` and `--csv FILE`, the registers are saved first. If that fails, FILE is left as
   it was. If only FILE then fails, as on a full disk, the registers stay saved.
 - A saved file holds thread IDs and subjects as they were written. Senders and recipients are only
@@ -138,8 +158,7 @@ None.
   saved before there was `--people`. Which robots are joined to each other doesn't matter. Earlier
   versions refuse a file that was saved with aliases or robots, as damaged.
 - `merge - b --save a < a` is allowed. Merges into one file take turns to compare and replace it, so
-  of two at once, the second is refused unless it includes the first. `scan --save` takes no turn,
-  so a merge can replace what a scan saved in the instant after the comparison.
+  of two at once, the second is refused unless it includes the first. `scan --save` takes no turn.
 - To take its turn, a merge locks the file, and makes an empty one if there's none. A crash or a
   full disk at that last step can leave the empty file behind.
 - Files that an earlier version saved still merge, and they keep that version's mistakes. Earlier

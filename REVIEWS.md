@@ -1,4 +1,6 @@
 # Reviews
+Each describes the program as it was then. What the two below found has since been fixed, or has
+been accepted as a limit that NOTES.md or README.md gives.
 
 ## 2027-01-07, at bfe4573
 Two bugs, both in what `--csv` refuses. No count broke a rule of SPEC.md, README.md or NOTES.md.
