@@ -120,8 +120,6 @@ fn author_by_name(headers: Header, list: Set<Person>) -> Person? {
   claim if result is some(found) { not list.has(found) }
 
   name = try name_before_via(headers, list)
-  if name.is_blank() { return none }  // It would match an address that has no name.
-
   var author: Person? = none
   for field in ["reply-to", "cc"] {
     headers.each_mailbox(field, mailbox => {
@@ -139,13 +137,15 @@ fn author_by_name(headers: Header, list: Set<Person>) -> Person? {
   author
 }
 
+// A blank name is passed over, since it would match an address that has no name.
 fn name_before_via(headers: Header, list: Set<Person>) -> Text? {
   var name: Text? = none
   headers.each_mailbox("from", mailbox => {
     if name is none
         and person(mailbox.address) is some(sender)
         and list.has(sender)
-        and plain_name(mailbox).cut_last_text(via) is (before, some(_)) {
+        and plain_name(mailbox).cut_last_text(via) is (before, some(_))
+        and not before.is_blank() {
       name = before
     }
   })

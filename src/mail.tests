@@ -226,6 +226,14 @@ test "a name in a comment, or one that's only alike, isn't the author's" {
     == hashes(["dev@x"])
 }
 
+test "a blank name in From doesn't hide the next one, however it's written" {
+  expect read_header([
+    "List-Post: <mailto:dev@x>",
+    "From: {each(`" via Dev"`, "=?utf-8?q?_via_Dev?=")} <dev@x>, Ann via Dev <dev@x>",
+    "Cc: bo@x, Ann <ann@x>",
+  ]).senders == hashes(["ann@x"])
+}
+
 test "an author is found at the end of a Cc field that's read in pieces" {
   others = "Bo <bo@x>, ".repeat(header.max_piece_bytes / 10)
   expect read_header([
