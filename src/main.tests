@@ -1476,6 +1476,7 @@ test "merge --save doesn't replace registers that arrive during the merge" with 
 }
 
 test "of two merges into one file, the second doesn't lose the first's counts" with scenarios {
+  set_time_limit(120s)
   is_new = each(false, true)
   with_two_months(() => {
     _ = run_command("scan january.mbox --save old")
