@@ -1,10 +1,5 @@
 # Notes
 
-## Open questions about the spec
-- Should `scan --save` take turns with merges into the same file? It was to stay as it is, so it
-  doesn't. If it saves in the instant between a merge's comparison and that merge's own save, its
-  registers are lost, which falls short of rule 14.
-
 ## Rules that must always hold
 1. Nobody is counted twice because of a plus-tag, or because of case, which is folded a letter at a
    time. Normalizing an address that's already normalized leaves it unchanged. Here and in rule 2,
@@ -158,7 +153,9 @@
   saved before there was `--people`. Which robots are joined to each other doesn't matter. Earlier
   versions refuse a file that was saved with aliases or robots, as damaged.
 - `merge - b --save a < a` is allowed. Merges into one file take turns to compare and replace it, so
-  of two at once, the second is refused unless it includes the first. `scan --save` takes no turn.
+  of two at once, the second is refused unless it includes the first.
+- `scan --save` takes no turn, since it replaces any saved registers anyway. If it saves in the
+  instant between a merge's comparison and that merge's own save, its registers are lost.
 - To take its turn, a merge locks the file, and makes an empty one if there's none. A crash or a
   full disk at that last step can leave the empty file behind.
 - Files that an earlier version saved still merge, and they keep that version's mistakes. Earlier
