@@ -10,10 +10,11 @@ import ./directories { Directory }
 import ./header
 import ./samples { Sample, Samples, Topic, Who, mailbox_of }
 
-const january: Str = embed "../examples/january.mbox"
+pub const january: Str = embed "../examples/january.mbox"
 const february: Str = embed "../examples/february.mbox"
 
-fn with_tool(scene: fn()) {
+// Runs the scene on a machine that has the program, and the two mailboxes in examples/.
+pub fn with_tool(scene: fn()) {
   scenarios.run(
     main,
     autostart: false,
@@ -22,8 +23,61 @@ fn with_tool(scene: fn()) {
   )
 }
 
-fn refusal(message: Str) -> CommandResult {
-  CommandResult { exit_code: 1, stderr: "census: {message}\n" }
+pub fn refusal(reason: Str) -> CommandResult {
+  CommandResult { exit_code: 1, stderr: "census: {reason}\n" }
+}
+
+// A message of 2024, as it's written in a mailbox. Its ID is `<id@id>`.
+pub fn message(
+  day: Str = "15 Jan",
+  id: Str = "plan",
+  subject: Str = "Plan",
+  fields: [Str] = ["From: ann@x.org", "To: bo@x.org"],
+) -> Text {
+  """
+    From list@x.org Mon Jan 15 10:00:00 2024
+    {fields.join("\n")}
+    Date: {day} 2024 10:00:00 +0000
+    Subject: {subject}
+    Message-ID: <{id}@id>
+
+    Text.
+
+
+    """
+}
+
+// Each month is (date, senders, participants), and the last is `all`. A thread also has its subject
+// and its ID, without the `@id`.
+pub fn expected_report(months: [(Str, Int, Int)], threads: [(Str, Int, Int, Str, Str)]) -> Text {
+  var text = "month       senders        95% range  participants        95% range\n"
+  for (date, senders, participants) in months {
+    text.add("{expected_counts(date, senders, participants)}\n")
+  }
+
+  text.add("\nthread      senders        95% range  participants        95% range")
+  text.add("  subject                                   id\n")
+  for (date, senders, participants, subject, id) in threads {
+    labels = "{unicode.pad_end(subject, 40)}  <{id}@id>"
+    text.add("{expected_counts(date, senders, participants)}  {labels}\n")
+  }
+
+  text
+}
+
+// So few people are counted exactly, and a range goes one higher unless there's nobody.
+fn expected_counts(date: Str, senders: Int, participants: Int) -> Text {
+  require senders < 9, participants < 9
+
+  cells = [senders, participants].map(n => "{n}              {n}-{if n == 0 { 0 } else { n + 1 }}")
+  "{date.pad_end(18)}{cells.join("             ")}"
+}
+
+pub fn expect_scan(messages: [Text], stdout: Str, summary: Str) {
+  with_tool(() => {
+    write_file("mail", messages.join(""))
+    expect run_command("scan mail") == CommandResult { stdout, stderr: "census: {summary}\n" }
+  })
 }
 
 test "scans a file, or standard input" with scenarios {
@@ -135,13 +189,6 @@ fn plan_report(senders: Int, participants: Int) -> Text {
     2024-01-15        {cells}  Plan                                      <plan@x.org>
 
     """
-}
-
-fn expect_scan(messages: [Text], stdout: Str, summary: Str) {
-  with_tool(() => {
-    write_file("dev.mbox", messages.join(""))
-    expect run_command("scan dev.mbox") == CommandResult { stdout, stderr: "census: {summary}\n" }
-  })
 }
 
 test "authors whom a list moved to Cc are its senders" with scenarios {
@@ -459,52 +506,38 @@ test "two runs that share a saved file act as if one ran after the other" with s
   })
 }
 
-fn dated(day: Str, id: Str, subject: Str, fields: [Str]) -> Text {
-  """
-    From list@x.org Mon Jan 15 10:00:00 2024
-    {fields.join("\n")}
-    Date: {day} 2024 10:00:00 +0000
-    Subject: {subject}
-    Message-ID: <{id}@id>
-
-    Text.
-
-
-    """
-}
-
 const ann_moves: Text = [
-  dated("15 Jan", "plan", "Release plan", ["From: Ann <ann@x.org>", "To: bo@x.org"]),
-  dated("16 Jan", "j2", "Re: Release plan", [
+  message("15 Jan", "plan", "Release plan", ["From: Ann <ann@x.org>", "To: bo@x.org"]),
+  message("16 Jan", "j2", "Re: Release plan", [
     "From: Bo <bo@x.org>",
     "To: alee@old.example",
     "Cc: cy@x.org",
     "References: <plan@id>",
   ]),
-  dated("17 Jan", "j3", "Re: Release plan", [
+  message("17 Jan", "j3", "Re: Release plan", [
     "From: annie at home.example (Annie)",
     "To: bo@x.org",
     "References: <plan@id>",
   ]),
-  dated("22 Jan", "note", "Note to self", ["From: A.Lee+notes@UNI.example", "To: ann@x.org"]),
+  message("22 Jan", "note", "Note to self", ["From: A.Lee+notes@UNI.example", "To: ann@x.org"]),
 ].join("")
 
 const robots_post: Text = [
-  dated("01 Feb", "b1", "Build passed", ["From: builds@ci.example", "To: dee@x.org"]),
-  dated("02 Feb", "b2", "Build failed", ["From: Jenkins <jenkins@ci.example>", "To: dee@x.org"]),
-  dated("03 Feb", "f3", "Re: Build failed", [
+  message("01 Feb", "b1", "Build passed", ["From: builds@ci.example", "To: dee@x.org"]),
+  message("02 Feb", "b2", "Build failed", ["From: Jenkins <jenkins@ci.example>", "To: dee@x.org"]),
+  message("03 Feb", "f3", "Re: Build failed", [
     "From: alee@old.example",
     "To: jenkins@ci.example",
     "Cc: bo@x.org",
     "References: <b2@id>",
   ]),
-  dated("04 Feb", "f4", "Re: Release plan", [
+  message("04 Feb", "f4", "Re: Release plan", [
     "From: builds@ci.example, cy@x.org",
     "To: fay@x.org",
     "References: <plan@id>",
   ]),
-  dated("05 Feb", "f5", "Unsigned", ["To: eve@x.org, builds@ci.example"]),
-  dated("01 Mar", "b3", "Build passed", [
+  message("05 Feb", "f5", "Unsigned", ["To: eve@x.org, builds@ci.example"]),
+  message("01 Mar", "b3", "Build passed", [
     "From: builds@ci.example, jenkins@ci.example",
     "To: dee@x.org",
   ]),
@@ -547,16 +580,10 @@ fn with_people(scene: fn()) {
 
 test "addresses that the people file chains are one person" with scenarios {
   expected = CommandResult {
-    stdout: """
-      month       senders        95% range  participants        95% range
-      2024-01           2              2-3             3              3-4
-      all               2              2-3             3              3-4
-
-      thread      senders        95% range  participants        95% range  subject                                   id
-      2024-01-15        2              2-3             3              3-4  Release plan                              <plan@id>
-      2024-01-22        1              1-2             1              1-2  Note to self                              <note@id>
-
-      """,
+    stdout: expected_report(
+      [("2024-01", 2, 3), ("all", 2, 3)],
+      [("2024-01-15", 2, 3, "Release plan", "plan"), ("2024-01-22", 1, 1, "Note to self", "note")],
+    ),
     stderr: "census: read 4 messages\n",
   }
 
@@ -565,17 +592,14 @@ test "addresses that the people file chains are one person" with scenarios {
 
 test "robots are nobody, and what only they sent is left out" with scenarios {
   expected = CommandResult {
-    stdout: """
-      month       senders        95% range  participants        95% range
-      2024-02           2              2-3             5              5-6
-      all               2              2-3             5              5-6
-
-      thread      senders        95% range  participants        95% range  subject                                   id
-      2024-02-03        1              1-2             2              2-3  Re: Build failed                          <b2@id>
-      2024-02-04        1              1-2             2              2-3  Re: Release plan                          <plan@id>
-      2024-02-05        0              0-0             1              1-2  Unsigned                                  <f5@id>
-
-      """,
+    stdout: expected_report(
+      [("2024-02", 2, 5), ("all", 2, 5)],
+      [
+        ("2024-02-03", 1, 2, "Re: Build failed", "b2"),
+        ("2024-02-04", 1, 2, "Re: Release plan", "plan"),
+        ("2024-02-05", 0, 1, "Unsigned", "f5"),
+      ],
+    ),
     stderr: "census: read 6 messages, 1 with no sender, 3 left out\n",
   }
 
@@ -584,26 +608,26 @@ test "robots are nobody, and what only they sent is left out" with scenarios {
 
 test "naming a list as a robot loses no post whose author was found" with scenarios {
   posts = [
-    dated("01 Apr", "q", "Question", [
+    message("01 Apr", "q", "Question", [
       "From: Ann via Dev <dev@lists.example>",
       "To: dev@old-lists.example",
       "Cc: Ann <ann@x.org>",
       "List-Post: <mailto:dev@lists.example>",
     ]),
-    dated("02 Apr", "l2", "Re: Question", [
+    message("02 Apr", "l2", "Re: Question", [
       "From: Annie via Dev <dev@lists.example>",
       "Reply-To: annie@home.example",
       "To: bo@x.org",
       "List-Post: <mailto:dev@lists.example>",
       "References: <q@id>",
     ]),
-    dated("03 Apr", "l3", "Re: Question", [
+    message("03 Apr", "l3", "Re: Question", [
       "From: Cy via Dev <dev@lists.example>",
       "To: dee@x.org",
       "List-Post: <mailto:dev@lists.example>",
       "References: <q@id>",
     ]),
-    dated("04 Apr", "l4", "Re: Question", [
+    message("04 Apr", "l4", "Re: Question", [
       "From: Builds via Dev <dev@lists.example>",
       "Reply-To: builds@ci.example",
       "To: dee@x.org",
@@ -612,15 +636,10 @@ test "naming a list as a robot loses no post whose author was found" with scenar
     ]),
   ].join("")
   expected = CommandResult {
-    stdout: """
-      month       senders        95% range  participants        95% range
-      2024-04           1              1-2             2              2-3
-      all               1              1-2             2              2-3
-
-      thread      senders        95% range  participants        95% range  subject                                   id
-      2024-04-01        1              1-2             2              2-3  Question                                  <q@id>
-
-      """,
+    stdout: expected_report(
+      [("2024-04", 1, 2), ("all", 1, 2)],
+      [("2024-04-01", 1, 2, "Question", "q")],
+    ),
     stderr: "census: read 4 messages, 1 with a hidden author, 2 left out\n",
   }
 
@@ -635,19 +654,15 @@ test "naming a list as a robot loses no post whose author was found" with scenar
 
 test "runs merge if their people files say the same in other words" with scenarios {
   expected = CommandResult {
-    stdout: """
-      month       senders        95% range  participants        95% range
-      2024-01           2              2-3             3              3-4
-      2024-02           2              2-3             5              5-6
-      all               3              3-4             5              5-6
-
-      thread      senders        95% range  participants        95% range  subject                                   id
-      2024-01-15        3              3-4             4              4-5  Release plan                              <plan@id>
-      2024-02-03        1              1-2             2              2-3  Re: Build failed                          <b2@id>
-      2024-01-22        1              1-2             1              1-2  Note to self                              <note@id>
-      2024-02-05        0              0-0             1              1-2  Unsigned                                  <f5@id>
-
-      """,
+    stdout: expected_report(
+      [("2024-01", 2, 3), ("2024-02", 2, 5), ("all", 3, 5)],
+      [
+        ("2024-01-15", 3, 4, "Release plan", "plan"),
+        ("2024-02-03", 1, 2, "Re: Build failed", "b2"),
+        ("2024-01-22", 1, 1, "Note to self", "note"),
+        ("2024-02-05", 0, 1, "Unsigned", "f5"),
+      ],
+    ),
   }
 
   with_people(() => {
@@ -666,20 +681,16 @@ test "runs merge if their people files say the same in other words" with scenari
 
 test "a people file that joins nobody is the same as none" with scenarios {
   expected = CommandResult {
-    stdout: """
-      month       senders        95% range  participants        95% range
-      2024-02           4              4-5             8              8-9
-      2024-03           2              2-3             3              3-4
-      all               4              4-5             8              8-9
-
-      thread      senders        95% range  participants        95% range  subject                                   id
-      2024-02-02        2              2-3             4              4-5  Build failed                              <b2@id>
-      2024-03-01        2              2-3             3              3-4  Build passed                              <b3@id>
-      2024-02-04        2              2-3             3              3-4  Re: Release plan                          <plan@id>
-      2024-02-01        1              1-2             2              2-3  Build passed                              <b1@id>
-      2024-02-05        0              0-0             2              2-3  Unsigned                                  <f5@id>
-
-      """,
+    stdout: expected_report(
+      [("2024-02", 4, 8), ("2024-03", 2, 3), ("all", 4, 8)],
+      [
+        ("2024-02-02", 2, 4, "Build failed", "b2"),
+        ("2024-03-01", 2, 3, "Build passed", "b3"),
+        ("2024-02-04", 2, 3, "Re: Release plan", "plan"),
+        ("2024-02-01", 1, 2, "Build passed", "b1"),
+        ("2024-02-05", 0, 2, "Unsigned", "f5"),
+      ],
+    ),
     stderr: "census: read 6 messages, 1 with no sender\n",
   }
 
@@ -765,31 +776,30 @@ test "a people file is saved as it first was, and without its addresses" with sc
   })
 }
 
-fn ann_to_bo(id: Str, subject: Str) -> Text {
-  dated("15 Jan", id, subject, ["From: ann@x.org", "To: bo@x.org"])
-}
-
 test "a subject that's folded with a tab is shown with a space" with scenarios {
   messages = [
-    ann_to_bo(
-      "move",
-      "[dev] Proposal: move the nightly builds to the new\n\tserver before the release",
+    message(
+      id: "move",
+      subject: "[dev] Proposal: move the nightly builds to the new\n\tserver before the release",
     ),
-    dated("16 Jan", "r", "Re: [dev] Proposal", [
+    message("16 Jan", "r", "Re: [dev] Proposal", [
       "From: bo@x.org",
       "To: ann@x.org",
       "References: <move@id>",
     ]),
   ]
-  report = """
-    month       senders        95% range  participants        95% range
-    2024-01           2              2-3             2              2-3
-    all               2              2-3             2              2-3
-
-    thread      senders        95% range  participants        95% range  subject                                   id
-    2024-01-15        2              2-3             2              2-3  [dev] Proposal: move the nightly builds to the new server before the release  <move@id>
-
-    """
+  report = expected_report(
+    [("2024-01", 2, 2), ("all", 2, 2)],
+    [
+      (
+        "2024-01-15",
+        2,
+        2,
+        "[dev] Proposal: move the nightly builds to the new server before the release",
+        "move",
+      ),
+    ],
+  )
   expect_scan(messages, report, "read 2 messages")
 }
 
@@ -812,11 +822,11 @@ fn ann_to_bo_report(threads: [Str]) -> Text {
 
 test "each tab in a subject is one space, whether it's folded, typed or encoded" with scenarios {
   mailbox = [
-    ann_to_bo("a", "Folded\n\ttwice\n\there"),
-    ann_to_bo("b", "Typed\t\ttabs"),
-    ann_to_bo("c", "[dev]\n\t=?utf-8?q?caf=C3=A9?=\n\t=?utf-8?q?_au_lait?="),
-    ann_to_bo("d", "=?utf-8?q?Encoded=09tab?="),
-    ann_to_bo("e", "Folded with\n   spaces"),
+    message(id: "a", subject: "Folded\n\ttwice\n\there"),
+    message(id: "b", subject: "Typed\t\ttabs"),
+    message(id: "c", subject: "[dev]\n\t=?utf-8?q?caf=C3=A9?=\n\t=?utf-8?q?_au_lait?="),
+    message(id: "d", subject: "=?utf-8?q?Encoded=09tab?="),
+    message(id: "e", subject: "Folded with\n   spaces"),
   ].join("").replace("\n", "\r\n")
   with_tool(() => {
     expect run_command("scan -", input: mailbox) == CommandResult {
@@ -834,7 +844,7 @@ test "each tab in a subject is one space, whether it's folded, typed or encoded"
 
 test "a subject's other control characters are replaced" with scenarios {
   expect_scan(
-    [ann_to_bo("bad", "=?utf-8?q?one=0Atwo=09three=1B[2Jfour?=")],
+    [message(id: "bad", subject: "=?utf-8?q?one=0Atwo=09three=1B[2Jfour?=")],
     ann_to_bo_report(["one\u{fffd}two three\u{fffd}[2Jfour                     <bad@id>"]),
     "read 1 message",
   )
@@ -844,17 +854,12 @@ test "a subject's other control characters are replaced" with scenarios {
 test "a subject is chosen and saved with its tabs, and a merge shows them as spaces"
     with scenarios {
   to_bo = "To: bo@x.org\nReferences: <plan@id>"
-  mailbox = dated("15 Jan", "t1", "Release date", ["From: ann@x.org", to_bo])
-    + dated("15 Jan", "t2", "Release\n\tplan", ["From: cy@x.org", to_bo])
-  stdout = """
-    month       senders        95% range  participants        95% range
-    2024-01           2              2-3             3              3-4
-    all               2              2-3             3              3-4
-
-    thread      senders        95% range  participants        95% range  subject                                   id
-    2024-01-15        2              2-3             3              3-4  Release plan                              <plan@id>
-
-    """
+  mailbox = message("15 Jan", "t1", "Release date", ["From: ann@x.org", to_bo])
+    + message("15 Jan", "t2", "Release\n\tplan", ["From: cy@x.org", to_bo])
+  stdout = expected_report(
+    [("2024-01", 2, 3), ("all", 2, 3)],
+    [("2024-01-15", 2, 3, "Release plan", "plan")],
+  )
   with_tool(() => {
     write_file("tie.mbox", mailbox)
     scanned = run_command("scan tie.mbox --save tie.ull")
@@ -916,7 +921,7 @@ test "ordinary text is readable after scan and merge, however it's folded" (
 ) with scenarios {
   filler = "x".repeat(if has_long_header { header.max_piece_bytes } else { 1 })
   mailbox =
-    dated("15 Jan", "a", subject.written(), ["From: ann@x.org", "To: bo@x.org", "X: {filler}"])
+    message("15 Jan", "a", subject.written(), ["From: ann@x.org", "To: bo@x.org", "X: {filler}"])
   stdout = ann_to_bo_report(["{unicode.pad_end(subject.shown(), 40)}  <a@id>"])
   with_tool(() => {
     write_file("a", if has_crlf { mailbox.replace("\n", "\r\n") } else { mailbox })
@@ -930,13 +935,13 @@ fn scan_with_people_file(name: Str, contents: [u8]) -> CommandResult {
   write_file(
     "jan.mbox",
     [
-      dated("15 Jan", "p", "Plan", ["From: ann@x.org", "To: bo@x.org"]),
-      dated("16 Jan", "p2", "Re: Plan", [
+      message("15 Jan", "p", "Plan", ["From: ann@x.org", "To: bo@x.org"]),
+      message("16 Jan", "p2", "Re: Plan", [
         "From: alee@old.example",
         "To: bo@x.org",
         "References: <p@id>",
       ]),
-      dated("17 Jan", "p3", "Build failed", ["From: ci@x.org", "To: cy@x.org"]),
+      message("17 Jan", "p3", "Build failed", ["From: ci@x.org", "To: cy@x.org"]),
     ].join(""),
   )
   write_file(name, contents)
@@ -1039,20 +1044,24 @@ fn with_two_months(scene: fn()) {
     write_file(
       "jan.mbox",
       [
-        dated("15 Jan", "plan", "Release plan", ["From: ann@x.org", "To: bo@x.org"]),
-        dated("16 Jan", "p2", "Re: Release plan", [
+        message("15 Jan", "plan", "Release plan", ["From: ann@x.org", "To: bo@x.org"]),
+        message("16 Jan", "p2", "Re: Release plan", [
           "From: bo@x.org",
           "To: ann@x.org, cy@x.org",
           reply,
         ]),
-        dated("22 Jan", "typo", "Typo in the manual", ["From: cy@x.org", "To: ann@x.org"]),
+        message("22 Jan", "typo", "Typo in the manual", ["From: cy@x.org", "To: ann@x.org"]),
       ].join(""),
     )
     write_file(
       "feb.mbox",
       [
-        dated("2 Feb", "p3", "Re: Release plan", ["From: alee@old.example", "To: di@x.org", reply]),
-        dated("3 Feb", "build", "Build failed", ["From: ci@x.org", "To: bo@x.org"]),
+        message("2 Feb", "p3", "Re: Release plan", [
+          "From: alee@old.example",
+          "To: di@x.org",
+          reply,
+        ]),
+        message("3 Feb", "build", "Build failed", ["From: ci@x.org", "To: bo@x.org"]),
       ].join(""),
     )
     write_file("people.txt", "<ann@x.org> <alee@old.example>\n! <ci@x.org>\n")
@@ -1087,14 +1096,14 @@ test "--csv - prints the CSV in place of the report" with scenarios {
 
 test "the CSV quotes commas and quotes, and disarms formulas" with scenarios {
   mailbox = [
-    ann_to_bo("a", `Yes, the "new" server`),
-    ann_to_bo("b", "=1+1"),
-    ann_to_bo("c", "+1, ship it"),
-    ann_to_bo("d", "-Wall is noisy"),
-    ann_to_bo("e", "@ann: a=b; c"),
-    ann_to_bo("f", "=?utf-8?q?caf=C3=A9=0Aau?=\n\tlait"),
-    ann_to_bo("g", "").replace("Subject: \n", ""),
-    ann_to_bo("h,1", "It's a comma"),
+    message(id: "a", subject: `Yes, the "new" server`),
+    message(id: "b", subject: "=1+1"),
+    message(id: "c", subject: "+1, ship it"),
+    message(id: "d", subject: "-Wall is noisy"),
+    message(id: "e", subject: "@ann: a=b; c"),
+    message(id: "f", subject: "=?utf-8?q?caf=C3=A9=0Aau?=\n\tlait"),
+    message(id: "g", subject: "").replace("Subject: \n", ""),
+    message(id: "h,1", subject: "It's a comma"),
     "From a@b Mon Feb 31 10:00:00 2024\nFrom: ann@x.org\nTo: bo@x.org\n",
     "Message-ID: <i@id>\nSubject: No date\n\nHello\n\n",
   ].join("")
@@ -1121,17 +1130,13 @@ test "the CSV quotes commas and quotes, and disarms formulas" with scenarios {
 }
 
 test "--csv FILE is written beside the report, --people and --save" with scenarios {
-  stdout = """
-    month       senders        95% range  participants        95% range
-    2024-01           3              3-4             3              3-4
-    2024-02           1              1-2             2              2-3
-    all               3              3-4             4              4-5
-
-    thread      senders        95% range  participants        95% range  subject                                   id
-    2024-01-15        2              2-3             4              4-5  Release plan                              <plan@id>
-    2024-01-22        1              1-2             2              2-3  Typo in the manual                        <typo@id>
-
-    """
+  stdout = expected_report(
+    [("2024-01", 3, 3), ("2024-02", 1, 2), ("all", 3, 4)],
+    [
+      ("2024-01-15", 2, 4, "Release plan", "plan"),
+      ("2024-01-22", 1, 2, "Typo in the manual", "typo"),
+    ],
+  )
   counts = """
     {csv_headings}
     month,2024-01,3,3,4,3,3,4,,
@@ -1369,7 +1374,7 @@ test "merge --save *.ull leaves the first file as it was" with scenarios {
 
 test "a merge can be rebuilt from more runs" with scenarios {
   with_people(() => {
-    write_file("mar.mbox", dated("01 Mar", "m", "Spring", ["From: gus@x.org"]))
+    write_file("mar.mbox", message("01 Mar", "m", "Spring", ["From: gus@x.org"]))
     _ = run_command(scan_ann)
     _ = run_command(scan_robots)
     _ = run_command("scan feb.mbox mar.mbox --people people.txt --save spring.ull")
