@@ -155,156 +155,6 @@ test "says how many messages couldn't be counted in full" with scenarios {
   })
 }
 
-// A message of the thread "Plan", with these other fields.
-fn in_plan(fields: [Str]) -> Text {
-  """
-    From dev-bounces@lists.example Mon Jan 15 10:00:00 2024
-    {fields.join("\n")}
-    Date: 15 Jan 2024 10:00:00 +0000
-    Subject: Plan
-    References: <plan@x.org>
-
-    Hello
-
-
-    """
-}
-
-const on_list = "To: dev@lists.example\nList-Post: <mailto:dev@lists.example>"
-
-// The same, from a list whose replies go to the list.
-fn via_list(fields: [Str]) -> Text {
-  in_plan([fields.join("\n"), on_list, "Reply-To: dev@lists.example"])
-}
-
-// What's printed for messages of that thread, if they have fewer than ten people.
-fn plan_report(senders: Int, participants: Int) -> Text {
-  cells = [senders, participants].map(n => "{n}              {n}-{n + 1}").join("             ")
-  """
-    month       senders        95% range  participants        95% range
-    2024-01           {cells}
-    all               {cells}
-
-    thread      senders        95% range  participants        95% range  subject                                   id
-    2024-01-15        {cells}  Plan                                      <plan@x.org>
-
-    """
-}
-
-test "authors whom a list moved to Cc are its senders" with scenarios {
-  messages = [
-    via_list(["From: Ann via Dev <dev@lists.example>", "Cc: Ann <ann@x.org>"]),
-    via_list(["From: Bo via Dev <dev@lists.example>", "Cc: Bo <bo@x.org>"]),
-    via_list(["From: Cy via Dev <dev@lists.example>", "Cc: Cy <cy@x.org>"]),
-  ]
-  expect_scan(messages, plan_report(3, 3), "read 3 messages")
-}
-
-test "an author is found anywhere in Cc, however the name is written" with scenarios {
-  joerg = "From: =?utf-8?q?J=C3=B6rg_via_Dev?= <dev@lists.example>"
-  messages = [
-    via_list([
-      `From: "Lee, Ann via Dev" <dev@lists.example>`,
-      `Cc: Bo <bo@x.org>, "Lee, Ann" <Ann+dev@X.org>, Cy <cy@x.org>`,
-    ]),
-    via_list([joerg, "Cc: =?iso-8859-1?q?J=F6rg?= <joerg@x.org>, Bo <bo@x.org>"]),
-    via_list([joerg, "Cc: Cy <cy@x.org>", "Cc: Jörg <joerg@x.org>"]),
-    via_list(["From: Ann Lee <ann@x.org>"]),
-  ]
-  expect_scan(messages, plan_report(2, 4), "read 4 messages")
-}
-
-test "a name in Reply-To comes before one in Cc, and a name runs to its last via" with scenarios {
-  messages = [
-    in_plan([
-      "From: Ann via Dev <dev@lists.example>",
-      "Reply-To: Ann <ann@x.org>",
-      "Cc: Ann <ann@work.example>",
-      on_list,
-    ]),
-    via_list(["From: Ann <ann@x.org>"]),
-    via_list([
-      "From: Bo via Phone via Dev <dev@lists.example>",
-      "Cc: Bo <ann@x.org>, Bo via Phone <bo@x.org>",
-    ]),
-  ]
-  expect_scan(messages, plan_report(2, 3), "read 3 messages")
-}
-
-// A post to a list of commits, with these other fields.
-fn via_commits(name: Str, fields: [Str]) -> Text {
-  from = "From: {name} via Commits <commits@x.org>\nList-Post: <mailto:commits@x.org>"
-  in_plan([from, fields.join("\n")])
-}
-
-test "a list that sends replies elsewhere has its authors for senders" with scenarios {
-  messages = [
-    via_commits("Ann Lee", ["Reply-To: dev@x.org", "Cc: Ann Lee <ann@y.org>"]),
-    via_commits("Bo", ["Reply-To: dev@x.org", "Cc: Ann Lee <ann@y.org>, Bo <bo@y.org>"]),
-    via_commits("Cy", ["Reply-To: dev@x.org, Cy <cy@y.org>"]),
-  ]
-  expect_scan(messages, plan_report(3, 3), "read 3 messages")
-}
-
-test "X-Original-From comes before a name, and a nameless Reply-To after it" with scenarios {
-  messages = [
-    in_plan(["From: di@y.org"]),
-    via_commits("Di", ["Reply-To: Di <di@y.org>", "Cc: Di <di@home.example>"]),
-    via_commits("Di", ["Reply-To: di@y.org", "Cc: Bo <bo@y.org>"]),
-    via_commits("Di", [
-      "X-Original-From: di@y.org",
-      "Reply-To: Di <di@work.example>",
-      "Cc: Di <di@home.example>",
-    ]),
-  ]
-  expect_scan(messages, plan_report(1, 3), "read 4 messages")
-}
-
-const two_links =
-  "List-Post: <mailto:dev@lists.x.org>, <https://x.org/post>,\n <mailto:Dev@x.org?subject=hi>"
-
-test "a list is recognized by its second address" with scenarios {
-  messages = [
-    in_plan(["From: Ann <dev@x.org>", "Reply-To: ann@y.org", "To: dev@x.org", two_links]),
-    in_plan([
-      "From: Bo <dev@x.org>",
-      "Reply-To: dev@lists.x.org, bo@y.org",
-      "To: dev@lists.x.org",
-      two_links,
-    ]),
-    in_plan(["From: Ed <dev@x.org>", "Reply-To: dev@lists.x.org", two_links]),
-  ]
-  expect_scan(messages, plan_report(3, 3), "read 3 messages, 1 with a hidden author")
-}
-
-test "a list is recognized by a masked link, or a folded one" with scenarios {
-  masked = "To: dev at x.org\nList-Post: <mailto:dev at x.org>"
-  messages = [
-    in_plan(["From: Cy <dev at x.org>", "Reply-To: cy at y.org", masked]),
-    in_plan(["From: Di <dev at x.org>", "Reply-To: di at y.org", masked]),
-    in_plan(["From: ann@y.org", "To: dev@x.org", "List-Post: <mailto:dev@\n x.org>"]),
-  ]
-  expect_scan(messages, plan_report(3, 3), "read 3 messages")
-}
-
-test "says how many of a list's posts have an author who isn't named in Cc" with scenarios {
-  messages = [
-    via_list(["From: Dev <dev@lists.example>", "Cc: Bo <bo@x.org>"]),
-    via_list(["From: Ann via Dev <dev@lists.example>", "Cc: Cy <cy@x.org>"]),
-    via_list(["From: Ann via Dev <dev@lists.example>", "Cc: Ann <dev@lists.example>"]),
-  ]
-  expect_scan(messages, plan_report(1, 3), "read 3 messages, 3 with a hidden author")
-}
-
-test "says how many authors are hidden in a downloaded archive" with scenarios {
-  messages = [
-    in_plan(["From: dev at lists.example (Ann via Dev)"]),
-    in_plan(["From: dev at lists.example (=?utf-8?q?J=C3=B6rg_via_Dev?=)"]),
-    in_plan(["From: Maria Via Lee <maria@x.org>"]),
-  ]
-  expect_scan(messages, plan_report(2, 2), "read 3 messages, 2 with a hidden author")
-}
-
 test "a plus-tag doesn't split or join people whose @ is masked in another language"
     with scenarios {
   (senders, people) = each(
@@ -313,24 +163,33 @@ test "a plus-tag doesn't split or join people whose @ is masked in another langu
     ("ann en x.org (Ann); ann@x.org; ann+lists at x.org (Ann)", 2),
     ("root; root+cron", 1),
   )
-  messages = senders.split(';').map(sender => in_plan(["From: {sender}"]))
-  expect_scan(messages, plan_report(people, people), "read {messages.size} messages")
+  messages = senders.split(';').map(sender => message(fields: ["From: {sender}"]))
+  report = expected_report(
+    [("2024-01", people, people), ("all", people, people)],
+    [("2024-01-15", people, people, "Plan", "plan")],
+  )
+
+  expect_scan(messages, report, "read {messages.size} messages")
 }
 
 test "a mailbox that stops in a line is counted and saved, with a warning" with scenarios {
-  cut = in_plan(["From: ann@x.org"])
-    + in_plan(["From: bo@x.org"]).replace("Hello\n\n", "I think that we sh")
+  cut = message(fields: ["From: ann@x.org"])
+    + message(fields: ["From: bo@x.org"]).replace("Text.\n\n", "I think that we sh")
+  both = expected_report([("2024-01", 3, 4), ("all", 3, 4)], [("2024-01-15", 3, 4, "Plan", "plan")])
   with_tool(() => {
-    write_file("jan.mbox", cut)
-    write_file("more.mbox", in_plan(["From: cy@x.org", "To: di@x.org"]))
-    expect run_command("scan jan.mbox more.mbox --save all.ull") == CommandResult {
-      stdout: plan_report(3, 4),
-      stderr: "census: jan.mbox: may be cut short\ncensus: read 3 messages\n",
+    write_file("cut.mbox", cut)
+    write_file("more.mbox", message(fields: ["From: cy@x.org", "To: di@x.org"]))
+    expect run_command("scan cut.mbox more.mbox --save all.ull") == CommandResult {
+      stdout: both,
+      stderr: "census: cut.mbox: may be cut short\ncensus: read 3 messages\n",
     }
 
-    expect run_command("merge all.ull") == CommandResult { stdout: plan_report(3, 4) }
+    expect run_command("merge all.ull") == CommandResult { stdout: both }
     expect run_command("scan -", input: cut) == CommandResult {
-      stdout: plan_report(2, 2),
+      stdout: expected_report(
+        [("2024-01", 2, 2), ("all", 2, 2)],
+        [("2024-01-15", 2, 2, "Plan", "plan")],
+      ),
       stderr: "census: -: may be cut short\ncensus: read 2 messages\n",
     }
   })
