@@ -413,15 +413,16 @@ const who_is_who = """
 
   """
 
-const scan_ann = "scan jan.mbox --people people.txt --save jan.ull"
+const scan_ann = "scan ann.mbox --people people.txt --save ann.ull"
 
 // Together these files say what people.txt does.
-const scan_robots = "scan --people robots.txt --people aliases.txt feb.mbox --save feb.ull"
+const scan_robots = "scan --people robots.txt --people aliases.txt robots.mbox --save robots.ull"
 
+// Adds two mailboxes to the machine, and people files for them.
 fn with_people(scene: fn()) {
   with_tool(() => {
-    write_file("jan.mbox", ann_moves)
-    write_file("feb.mbox", robots_post)
+    write_file("ann.mbox", ann_moves)
+    write_file("robots.mbox", robots_post)
     write_file("people.txt", who_is_who)
     write_file(
       "aliases.txt",
@@ -434,6 +435,22 @@ fn with_people(scene: fn()) {
     write_file("nobody.txt", "# Names only\nAnn Lee <ann@x.org>\n<Bo@x.org> <bo+dev@x.org>\n")
     scene()
   })
+}
+
+// What a scan of both mailboxes prints, with people.txt.
+fn scan_of_both() -> CommandResult {
+  CommandResult {
+    stdout: expected_report(
+      [("2024-01", 2, 3), ("2024-02", 2, 5), ("all", 3, 5)],
+      [
+        ("2024-01-15", 3, 4, "Release plan", "plan"),
+        ("2024-02-03", 1, 2, "Re: Build failed", "b2"),
+        ("2024-01-22", 1, 1, "Note to self", "note"),
+        ("2024-02-05", 0, 1, "Unsigned", "f5"),
+      ],
+    ),
+    stderr: "census: read 10 messages, 1 with no sender, 3 left out\n",
+  }
 }
 
 test "addresses that the people file chains are one person" with scenarios {
@@ -511,28 +528,17 @@ test "naming a list as a robot loses no post whose author was found" with scenar
 }
 
 test "runs merge if their people files say the same in other words" with scenarios {
-  expected = CommandResult {
-    stdout: expected_report(
-      [("2024-01", 2, 3), ("2024-02", 2, 5), ("all", 3, 5)],
-      [
-        ("2024-01-15", 3, 4, "Release plan", "plan"),
-        ("2024-02-03", 1, 2, "Re: Build failed", "b2"),
-        ("2024-01-22", 1, 1, "Note to self", "note"),
-        ("2024-02-05", 0, 1, "Unsigned", "f5"),
-      ],
-    ),
-  }
-
+  expected = CommandResult { stdout: scan_of_both().stdout }
   with_people(() => {
     _ = run_command(scan_ann)
     _ = run_command(scan_robots)
-    expect run_command("merge feb.ull jan.ull feb.ull --save both.ull") == expected
+    expect run_command("merge robots.ull ann.ull robots.ull --save both.ull") == expected
 
-    _ = run_command("scan feb.mbox --people nobody.txt --save plain.ull")
-    expect run_command("merge both.ull jan.ull plain.ull")
+    _ = run_command("scan robots.mbox --people nobody.txt --save plain.ull")
+    expect run_command("merge both.ull ann.ull plain.ull")
       == refusal("plain.ull: saved with a different people file")
 
-    wrong = run_command("merge jan.ull feb.ull --people people.txt")
+    wrong = run_command("merge ann.ull robots.ull --people people.txt")
     expect wrong.exit_code == 2 and wrong.stdout == ""
   })
 }
@@ -553,8 +559,8 @@ test "a people file that joins nobody is the same as none" with scenarios {
   }
 
   with_people(() => {
-    expect run_command("scan feb.mbox --people nobody.txt --save a") == expected
-    expect run_command("scan feb.mbox --save b") == expected
+    expect run_command("scan robots.mbox --people nobody.txt --save a") == expected
+    expect run_command("scan robots.mbox --save b") == expected
     expect read_file_bytes("a") == read_file_bytes("b")
   })
 }
@@ -565,7 +571,7 @@ test "a bad people file stops the scan before any mail is read" with scenarios {
       "bad.txt",
       "# Who is who\n\n<ann@x.org> <alee@old.example <annie@home.example>\n<bo@x.org> <bob@x.org>\n",
     )
-    expect run_command("scan jan.mbox --people bad.txt")
+    expect run_command("scan ann.mbox --people bad.txt")
       == refusal("bad.txt: line 3: a < isn't closed")
     expect run_command("scan absent.mbox --people people.txt --people bad.txt --save a")
       == refusal("bad.txt: line 3: a < isn't closed")
@@ -578,9 +584,9 @@ test "a bad people file stops the scan before any mail is read" with scenarios {
 test "--save never replaces a people file, even an empty one" with scenarios {
   with_people(() => {
     write_file("empty.txt", "")
-    expect run_command("scan jan.mbox --people people.txt --people empty.txt --save ./empty.txt")
+    expect run_command("scan ann.mbox --people people.txt --people empty.txt --save ./empty.txt")
       == refusal("./empty.txt: --save can't replace one of the inputs")
-    expect run_command("scan jan.mbox --save people.txt")
+    expect run_command("scan ann.mbox --save people.txt")
       == refusal("people.txt: --save only replaces a file of saved registers")
     expect read_file("empty.txt") == "" and read_file("people.txt") == who_is_who
   })
@@ -618,8 +624,8 @@ test "two runs merge into one run's result, unless they treat someone differentl
 test "a byte-order mark doesn't turn the first line's robots into people" with scenarios {
   with_people(() => {
     write_file("marked.txt", "\u{feff}! <builds@ci.example> <jenkins@ci.example>\r\n")
-    expect run_command("scan feb.mbox --people marked.txt")
-      == run_command("scan feb.mbox --people robots.txt")
+    expect run_command("scan robots.mbox --people marked.txt")
+      == run_command("scan robots.mbox --people robots.txt")
   })
 }
 
@@ -627,56 +633,33 @@ test "a byte-order mark doesn't turn the first line's robots into people" with s
 test "a people file is saved as it first was, and without its addresses" with scenarios {
   with_people(() => {
     _ = run_command(scan_ann)
-    file = read_file_bytes("jan.ull") else panic("it was just saved")
+    file = read_file_bytes("ann.ull") else panic("it was just saved")
     expect not file.contains("example") and not file.contains("x.org")
     expect codec.hex(sha256.sha256(file))
       == "6a64b573f654e31f6c40dc6f960b6fd1f909e93f90606212d36bd98546db8e81"
   })
 }
 
-// Ann writes from two addresses, and then a robot writes.
-fn scan_with_people_file(name: Str, contents: [u8]) -> CommandResult {
-  write_file(
-    "jan.mbox",
-    [
-      message("15 Jan", "p", "Plan", ["From: ann@x.org", "To: bo@x.org"]),
-      message("16 Jan", "p2", "Re: Plan", [
-        "From: alee@old.example",
-        "To: bo@x.org",
-        "References: <p@id>",
-      ]),
-      message("17 Jan", "p3", "Build failed", ["From: ci@x.org", "To: cy@x.org"]),
-    ].join(""),
-  )
-  write_file(name, contents)
-  run_command("scan jan.mbox --people {name}")
+fn scan_both_with(file: [u8]) -> CommandResult {
+  write_file("people", file)
+  run_command("scan ann.mbox robots.mbox --people people")
 }
 
 const lone_cr = "a CR that isn't at the end of the line"
 
 test "a people file whose lines end in CR alone is refused" with scenarios {
-  with_tool(() => {
-    expect scan_with_people_file(
-      "mac.txt",
-      "<ann@x.org> <alee@old.example>\r<bo@x.org> <bo@old.example>\r",
-    ) == refusal("mac.txt: line 1: {lone_cr}")
-    expect scan_with_people_file(
-      "mixed.txt",
-      "<ann@x.org> <alee@old.example>\r\n# Robots\r! <ci@x.org>\r",
-    ) == refusal("mixed.txt: line 2: {lone_cr}")
+  with_people(() => {
+    expect scan_both_with("<ann@x.org> <alee@old.example>\r<bo@x.org> <bo@old.example>\r")
+      == refusal("people: line 1: {lone_cr}")
+    expect scan_both_with("<ann@x.org> <alee@old.example>\r\n# Robots\r! <builds@ci.example>\r")
+      == refusal("people: line 2: {lone_cr}")
   })
 }
 
 test "a line of a people file may end in a CR, even the last" with scenarios {
-  file = "# Who is who\r\n<ann@x.org> <alee@old.example>\r\n\r\n! <ci@x.org>\r"
-  with_tool(() => {
-    expect scan_with_people_file("dos.txt", file) == CommandResult {
-      stdout: expected_report(
-        [("2024-01", 1, 2), ("all", 1, 2)],
-        [("2024-01-15", 1, 2, "Plan", "p")],
-      ),
-      stderr: "census: read 3 messages, 1 left out\n",
-    }
+  file = who_is_who.replace("\n", "\r\n")
+  with_people(() => {
+    expect scan_both_with(file.trim_suffix("\n")) == scan_of_both()
   })
 }
 
@@ -686,7 +669,7 @@ fn Scrap.bytes(self) -> List<u8> {
   match self {
     :cr => ['\r']
     :alias => copy "<ann@x.org> <alee@old.example>".bytes
-    :robot => copy "! <ci@x.org>".bytes
+    :robot => copy "! <builds@ci.example>".bytes
     :comment => ['#']
     :blank => [' ']
     :unclosed => ['<']
@@ -701,14 +684,14 @@ type ScrapLines = List<Scraps> where it.size <= 4
 
 fn scan_with_lines(lines: [Scraps]) -> CommandResult {
   file = lines.map(line => line.flat_map(scrap => scrap.bytes())).join("\n")
-  scan_with_people_file("people", file)
+  scan_both_with(file)
 }
 
 test "a CR at the end of a line changes nothing, and any other is refused" (lines: ScrapLines)
     with scenarios {
   first_bad = lines.find_where(line => line.find(:cr) is some(at) and at < line.size - 1)
   good = lines[..first_bad else lines.size]
-  with_tool(() => {
+  with_people(() => {
     // Only the first bad line is reported, and one of these may be bad in another way.
     without_crs = scan_with_lines(good.map(line => line.filter(scrap => scrap is not :cr)))
     expect scan_with_lines(lines)
@@ -722,19 +705,18 @@ test "a CR at the end of a line changes nothing, and any other is refused" (line
 
 test "only a line's last CR is part of its ending" with scenarios {
   line = each("", "# Robots", "<ann@x.org>", "<ann@x.org")
-  with_tool(() => {
+  with_people(() => {
     for ending in ["\r\r", "\r\r\n", "\r \n"] {
-      expect scan_with_people_file("people", "\r\n{line}{ending}")
-        == refusal("people: line 2: {lone_cr}")
+      expect scan_both_with("\r\n{line}{ending}") == refusal("people: line 2: {lone_cr}")
     }
 
-    expect scan_with_people_file("people", "{line}\n\r") == scan_with_people_file("people", line)
+    expect scan_both_with("{line}\n\r") == scan_both_with(line)
   })
 }
 
 test "a byte-order mark is only dropped at the start of a people file" with scenarios {
-  with_tool(() => {
-    expect scan_with_people_file("people", "\u{feff}\r\n\u{feff}\r\n")
+  with_people(() => {
+    expect scan_both_with("\u{feff}\r\n\u{feff}\r\n")
       == refusal("people: line 2: no address in angle brackets")
   })
 }
@@ -745,56 +727,21 @@ const old_csv: Text = "{csv_headings}\nall,,0,0,0,0,0,0,,\n"
 
 const not_a_csv = "only replaces an empty file or an earlier CSV"
 
-fn with_two_months(scene: fn()) {
-  reply = "References: <plan@id>"
-  with_tool(() => {
-    write_file(
-      "jan.mbox",
-      [
-        message("15 Jan", "plan", "Release plan", ["From: ann@x.org", "To: bo@x.org"]),
-        message("16 Jan", "p2", "Re: Release plan", [
-          "From: bo@x.org",
-          "To: ann@x.org, cy@x.org",
-          reply,
-        ]),
-        message("22 Jan", "typo", "Typo in the manual", ["From: cy@x.org", "To: ann@x.org"]),
-      ].join(""),
-    )
-    write_file(
-      "feb.mbox",
-      [
-        message("2 Feb", "p3", "Re: Release plan", [
-          "From: alee@old.example",
-          "To: di@x.org",
-          reply,
-        ]),
-        message("3 Feb", "build", "Build failed", ["From: ci@x.org", "To: bo@x.org"]),
-      ].join(""),
-    )
-    write_file("people.txt", "<ann@x.org> <alee@old.example>\n! <ci@x.org>\n")
-    scene()
-  })
-}
-
 test "--csv - prints the CSV in place of the report" with scenarios {
-  expected = CommandResult {
-    stdout: """
-      {csv_headings}
-      month,2024-01,3,3,4,3,3,4,,
-      month,2024-02,2,2,3,4,4,5,,
-      all,,5,5,6,6,6,7,,
-      thread,2024-01-15,3,3,4,5,5,6,Release plan,<plan@id>
-      thread,2024-02-03,1,1,2,2,2,3,Build failed,<build@id>
-      thread,2024-01-22,1,1,2,2,2,3,Typo in the manual,<typo@id>
+  stdout = """
+    {csv_headings}
+    month,2024-01,3,3,4,4,4,5,,
+    month,2024-02,2,2,3,2,2,3,,
+    all,,4,4,5,4,4,5,,
+    thread,2024-01-15,3,3,4,3,3,4,Release plan,<plan@example.org>
+    thread,2024-01-22,2,2,3,2,2,3,Typo in the manual,<typo@example.net>
 
-      """,
-    stderr: "census: read 5 messages\n",
-  }
-
-  with_two_months(() => {
-    expect run_command("scan jan.mbox feb.mbox --csv -") == expected
-    expect run_command("scan jan.mbox feb.mbox --csv - --save a") == expected
-    expect run_command("merge a --csv -") == CommandResult { stdout: expected.stdout }
+    """
+  expected = CommandResult { stdout, stderr: "census: read 6 messages\n" }
+  with_tool(() => {
+    expect run_command("scan january.mbox february.mbox --csv -") == expected
+    expect run_command("scan january.mbox february.mbox --csv - --save a") == expected
+    expect run_command("merge a --csv -") == CommandResult { stdout }
 
     write_file("empty.mbox", "")
     expect run_command("scan empty.mbox --csv -").stdout == "{csv_headings}\nall,,0,0,0,0,0,0,,\n"
@@ -837,28 +784,24 @@ test "the CSV quotes commas and quotes, and disarms formulas" with scenarios {
 }
 
 test "--csv FILE is written beside the report, --people and --save" with scenarios {
-  stdout = expected_report(
-    [("2024-01", 3, 3), ("2024-02", 1, 2), ("all", 3, 4)],
-    [
-      ("2024-01-15", 2, 4, "Release plan", "plan"),
-      ("2024-01-22", 1, 2, "Typo in the manual", "typo"),
-    ],
-  )
   counts = """
     {csv_headings}
-    month,2024-01,3,3,4,3,3,4,,
-    month,2024-02,1,1,2,2,2,3,,
-    all,,3,3,4,4,4,5,,
-    thread,2024-01-15,2,2,3,4,4,5,Release plan,<plan@id>
-    thread,2024-01-22,1,1,2,2,2,3,Typo in the manual,<typo@id>
+    month,2024-01,2,2,3,3,3,4,,
+    month,2024-02,2,2,3,5,5,6,,
+    all,,3,3,4,5,5,6,,
+    thread,2024-01-15,3,3,4,4,4,5,Release plan,<plan@id>
+    thread,2024-02-03,1,1,2,2,2,3,Re: Build failed,<b2@id>
+    thread,2024-01-22,1,1,2,1,1,2,Note to self,<note@id>
+    thread,2024-02-05,0,0,0,1,1,2,Unsigned,<f5@id>
 
     """
-  with_two_months(() => {
+  with_people(() => {
     expect run_command(
-      "scan jan.mbox feb.mbox --people people.txt --save both.ull --csv counts.csv"
-    ) == CommandResult { stdout, stderr: "census: read 5 messages, 1 left out\n" }
+      "scan ann.mbox robots.mbox --people people.txt --save both.ull --csv counts.csv"
+    ) == scan_of_both()
     expect read_file("counts.csv") == counts
-    expect run_command("merge both.ull --csv counts.csv") == CommandResult { stdout }
+    expect run_command("merge both.ull --csv counts.csv")
+      == CommandResult { stdout: scan_of_both().stdout }
     expect read_file("counts.csv") == counts
     expect run_command("merge both.ull --csv -") == CommandResult { stdout: counts }
   })
@@ -877,15 +820,15 @@ test "--csv replaces an empty file or an earlier CSV" with scenarios {
 
 test "no CSV is printed or written unless every input can be read" with scenarios {
   out = each("-", "old.csv", "new.csv")
-  with_two_months(() => {
+  with_tool(() => {
     write_file("old.csv", old_csv)
     write_file("notes.txt", "Not mail\n")
     for (command, message) in [
-      ("scan jan.mbox notes.txt", "notes.txt: not an mbox file"),
-      ("scan jan.mbox missing --save a", "missing: no such file or folder"),
-      ("scan jan.mbox --people notes.txt", "notes.txt: line 1: no address in angle brackets"),
-      ("merge jan.mbox", "jan.mbox: not a file of saved registers"),
-      ("scan jan.mbox --save nowhere/a", "nowhere/a: no such file or folder"),
+      ("scan january.mbox notes.txt", "notes.txt: not an mbox file"),
+      ("scan january.mbox missing --save a", "missing: no such file or folder"),
+      ("scan january.mbox --people notes.txt", "notes.txt: line 1: no address in angle brackets"),
+      ("merge january.mbox", "january.mbox: not a file of saved registers"),
+      ("scan january.mbox --save nowhere/a", "nowhere/a: no such file or folder"),
     ] {
       expect run_command("{command} --csv {out}") == refusal(message)
       expect read_file("old.csv") == old_csv and read_file("new.csv") is none
@@ -894,30 +837,30 @@ test "no CSV is printed or written unless every input can be read" with scenario
 }
 
 test "a CSV that can't be written is reported before any mail is read" with scenarios {
-  with_two_months(() => {
-    expect run_command("scan jan.mbox {each("", "--save a")} --csv nowhere/counts.csv")
+  with_tool(() => {
+    expect run_command("scan january.mbox {each("", "--save a")} --csv nowhere/counts.csv")
       == refusal("nowhere/counts.csv: no such file or folder")
     expect read_file_bytes("a") is none
   })
 }
 
 test "--csv never replaces mail, people or registers, even if they aren't inputs" with scenarios {
-  with_two_months(() => {
-    _ = run_command("scan jan.mbox --save a.ull")
+  with_people(() => {
+    _ = run_command("scan ann.mbox --save a.ull")
     write_file("empty", "")
     write_file("old.gz", [0x1f, 0x8b, 8, 0])
     input = "can't replace one of the inputs"
     for (command, out, reason) in [
-      ("scan jan.mbox", "./jan.mbox", input),
-      ("scan jan.mbox empty", "empty", input),
-      ("scan jan.mbox --people empty", "empty", input),
+      ("scan ann.mbox", "./ann.mbox", input),
+      ("scan ann.mbox empty", "empty", input),
+      ("scan ann.mbox --people empty", "empty", input),
       ("merge a.ull", "a.ull", input),
-      ("scan feb.mbox", "jan.mbox", not_a_csv),
-      ("scan jan.mbox", "people.txt", not_a_csv),
-      ("scan jan.mbox", "a.ull", not_a_csv),
+      ("scan robots.mbox", "ann.mbox", not_a_csv),
+      ("scan ann.mbox", "people.txt", not_a_csv),
+      ("scan ann.mbox", "a.ull", not_a_csv),
       ("scan -", "old.gz", not_a_csv),
-      ("scan jan.mbox --save empty", "empty", "and --save can't share a file"),
-      ("scan jan.mbox --save new", "./new", "and --save can't share a file"),
+      ("scan ann.mbox --save empty", "empty", "and --save can't share a file"),
+      ("scan ann.mbox --save new", "./new", "and --save can't share a file"),
     ] {
       before = read_file_bytes(out.trim_prefix("./"))
       expect run_command("{command} --csv {out}") == refusal("{out}: --csv {reason}")
@@ -1084,11 +1027,11 @@ test "a merge can be rebuilt from more runs" with scenarios {
     write_file("mar.mbox", message("01 Mar", "m", "Spring", ["From: gus@x.org"]))
     _ = run_command(scan_ann)
     _ = run_command(scan_robots)
-    _ = run_command("scan feb.mbox mar.mbox --people people.txt --save spring.ull")
-    whole = run_command("scan jan.mbox feb.mbox mar.mbox --people people.txt --save whole.ull")
-    expect run_command("merge jan.ull spring.ull --save feb.ull")
+    _ = run_command("scan robots.mbox mar.mbox --people people.txt --save spring.ull")
+    whole = run_command("scan ann.mbox robots.mbox mar.mbox --people people.txt --save whole.ull")
+    expect run_command("merge ann.ull spring.ull --save robots.ull")
       == CommandResult { stdout: whole.stdout }
-    expect read_file_bytes("feb.ull") == read_file_bytes("whole.ull")
+    expect read_file_bytes("robots.ull") == read_file_bytes("whole.ull")
   })
 }
 
@@ -1190,10 +1133,10 @@ test "merge --save doesn't replace registers that arrive during the merge" with 
 test "of two merges into one file, the second doesn't lose the first's counts" with scenarios {
   set_time_limit(120s)
   is_new = each(false, true)
-  with_two_months(() => {
+  with_tool(() => {
     _ = run_command("scan january.mbox --save old")
-    _ = run_command("scan jan.mbox --save b")
-    _ = run_command("scan feb.mbox --save c")
+    _ = run_command("scan - --save b", input: message())
+    _ = run_command("scan february.mbox --save c")
     if not is_new { _ = run_command("merge old --save all") }
     check_concurrent("merge old b --save all", "merge old c --save all")
   })
