@@ -63,6 +63,16 @@ mkfifo pipe
 csv_is_refused folder scan mail
 csv_is_refused pipe scan mail
 
+# --save refuses whatever isn't a plain file, but a CSV may be thrown away.
+for name in folder pipe /dev/null; do
+  code=0
+  "$PROGRAM" scan mail --save $name > out 2> err || code=$?
+  [ "$code" = 1 ]
+  [ ! -s out ]
+  [ "$(cat err)" = "census: $name: --save only replaces a file of saved registers" ]
+done
+"$PROGRAM" scan mail --csv /dev/null | diff - from_file
+
 # Of eight merges at once into a new file, each with its own sender, only one may succeed.
 for n in 1 2 3 4 5 6 7 8; do
   printf 'From -\nFrom: user%s@x.org\n\n' $n | "$PROGRAM" scan - --save user$n.ull > /dev/null 2>&1

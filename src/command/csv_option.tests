@@ -151,6 +151,8 @@ test "--csv never replaces mail, people or registers, even if they aren't inputs
       expect run_command("{command} --csv {out}") == refusal("{out}: --csv {reason}")
       expect read_file_bytes(out.trim_prefix("./")) == before
     }
+
+    expect read_file_bytes("new") is none
   })
 }
 

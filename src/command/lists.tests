@@ -139,6 +139,43 @@ test "a list is recognized by a masked link, or a folded one" with scenarios {
   expect_thread(posts, senders: 3, participants: 3, summary: "read 3 messages")
 }
 
+test "a link may be escaped or name two lists, but a bare address isn't a link" with scenarios {
+  messages = [
+    message("15 Jan", "a", "Escaped", [
+      "From: ann@y.org",
+      "To: c++@x.org, bo@y.org",
+      "List-Post: <mailto:c%2B%2B@x.org>",
+    ]),
+    message("15 Jan", "b", "Two in one link", [
+      "From: ann@y.org",
+      "To: dev@x.org, users@x.org",
+      "List-Post: <mailto:dev@x.org,users@x.org>",
+    ]),
+    message("15 Jan", "c", "Another mask", [
+      "From: Cy <lista en x.org>",
+      "Reply-To: cy@y.org",
+      "To: lista en x.org",
+      "List-Post: <mailto:lista en x.org>",
+    ]),
+    message("15 Jan", "d", "No link", [
+      "From: ann@y.org",
+      "To: news@x.org",
+      "List-Post: news@x.org",
+    ]),
+  ]
+  report = expected_report(
+    [("2024-01", 2, 4), ("all", 2, 4)],
+    [
+      ("2024-01-15", 1, 2, "Escaped", "a"),
+      ("2024-01-15", 1, 2, "No link", "d"),
+      ("2024-01-15", 1, 1, "Two in one link", "b"),
+      ("2024-01-15", 1, 1, "Another mask", "c"),
+    ],
+  )
+
+  expect_scan(messages, report, "read 4 messages")
+}
+
 test "says how many of a list's posts have an author who isn't named in Cc" with scenarios {
   posts: Posts = [
     ["From: Dev <dev@lists.example>", "Cc: Bo <bo@x.org>", on_dev],

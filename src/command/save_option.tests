@@ -31,7 +31,12 @@ test "--save never replaces an archive or an input" with scenarios {
 
     write_file("a", "")
     expect run_command("scan january.mbox --save a").exit_code == 0
-    expect run_command("merge a --save a") == refusal("a: --save can't replace one of the inputs")
+    before = read_file_bytes("a")
+    for out in ["a", "./a"] {
+      expect run_command("merge a --save {out}")
+        == refusal("{out}: --save can't replace one of the inputs")
+      expect read_file_bytes("a") == before
+    }
   })
 }
 

@@ -89,6 +89,103 @@ test "a plus-tag doesn't split or join people whose @ is masked in another langu
   expect_scan(messages, report, "read {messages.size} messages")
 }
 
+test "groups, quotes, capitals, tags and masks add nobody, and join nobody" with scenarios {
+  messages = [
+    message(fields: [
+      `From: "Lee, Ann" <Ann+dev@X.org>`,
+      "To: Team: bo@x.org, Diaz, Cy <cy@x.org>;",
+      "Bcc: +15550100@sms.example, +15550101+work@sms.example",
+    ]),
+    message(fields: [
+      "From: ann at x.org (Ann)",
+      `To: "bo"@x.org, b.o@x.org`,
+      "Cc: ÅSA@x.org, åsa+a+b@x.org",
+    ]),
+  ]
+  report =
+    expected_report([("2024-01", 1, 7), ("all", 1, 7)], [("2024-01-15", 1, 7, "Plan", "plan")])
+  expect_scan(messages, report, "read 2 messages")
+}
+
+test "a crowd is estimated more closely in its month than in its thread" with scenarios {
+  everyone = List.filled_by(300, n => "u{n + 1}@x.org").chunks(6).map(line => line.join(", "))
+  to = "To: {everyone.join(",\n ")}"
+  report = """
+    month       senders        95% range  participants        95% range
+    2024-01           1              1-2           301          300-306
+    all               1              1-2           301          300-306
+
+    thread      senders        95% range  participants        95% range  subject                                   id
+    2024-01-15        1              1-2           325          297-360  To everyone                               <all@id>
+
+    """
+  expect_scan(
+    [message("15 Jan", "all", "To everyone", ["From: ann@x.org", to])],
+    report,
+    "read 1 message",
+  )
+}
+
+// Months and threads
+
+test "a month is in UTC, and is the separator's if Date can't be read" with scenarios {
+  messages = [
+    ("ann", "Wed, 31 Jan 2024 23:30:00 -0500", "Late in New York"),
+    ("bo", "Mon, 1 Jan 2024 09:00:00 +1300", "Early in Auckland"),
+    ("cy", "Sun, 31 Mar 2024 23:30:00 Pacific Standard Time", "A zone in words"),
+    ("di", "2024-04-05 10:00:00", "A date that can't be read"),
+  ].map(((name, date, subject)) => {
+    message("15 Jan", name, subject, ["From: {name}@x.org"])
+      .replace("Mon Jan 15", "Sat Jun 15")
+      .replace("15 Jan 2024 10:00:00 +0000", date)
+  })
+
+  report = expected_report(
+    [("2023-12", 1, 1), ("2024-02", 1, 1), ("2024-03", 1, 1), ("2024-06", 1, 1), ("all", 4, 4)],
+    [
+      ("2024-02-01", 1, 1, "Late in New York", "ann"),
+      ("2023-12-31", 1, 1, "Early in Auckland", "bo"),
+      ("2024-03-31", 1, 1, "A zone in words", "cy"),
+      ("2024-06-15", 1, 1, "A date that can't be read", "di"),
+    ],
+  )
+
+  expect_scan(messages, report, "read 4 messages")
+}
+
+test "a message is in the thread that it names, which splits without References" with scenarios {
+  long_id = "x".repeat(220)
+  messages = [
+    message(subject: "DON'T DELETE THIS MESSAGE -- FOLDER INTERNAL DATA", fields: [
+      "From: Mail System Internal Data <MAILER-DAEMON@x.org>",
+      "X-IMAP: 1705312800 0000000001",
+    ]),
+    message("15 Jan", "tea", "Tea", ["From: ann@x.org", "Content-Length: 9000"]),
+    message("16 Jan", "2", "Re: Tea", [
+      "From: bo@x.org",
+      `In-Reply-To: Message from Ann <ann@x.org> of "Mon, 15 Jan 2024" <tea@id>`,
+    ]),
+    message("17 Jan", "3", "Re: Tea", [
+      "From: cy@x.org",
+      "In-Reply-To: <2@id>",
+      "References: <tea@id> <2@id>",
+    ]),
+    message("18 Jan", "4", "Re: Tea", ["From: di@x.org", "In-Reply-To: <3@id>"]),
+    message("19 Jan", "5", "No ID", ["From: ed@x.org"]).replace("Message-ID: <5@id>\n", ""),
+    message("20 Jan", long_id, "a{"é".repeat(120)}", ["From: flo@x.org"]),
+  ]
+  report = expected_report(
+    [("2024-01", 6, 6), ("all", 6, 6)],
+    [
+      ("2024-01-15", 3, 3, "Tea", "tea"),
+      ("2024-01-18", 1, 1, "Re: Tea", "3"),
+      ("2024-01-20", 1, 1, "a{"é".repeat(99)}", long_id),
+    ],
+  ).replace("{long_id}@id", "{"x".repeat(183)}#c67a66be69eebd61")
+
+  expect_scan(messages, report, "read 6 messages, 1 with no message ID")
+}
+
 // Warnings and refusals
 
 test "says how many messages couldn't be counted in full" with scenarios {
