@@ -64,7 +64,7 @@ test "words are found wherever they are in a long field, and only in that field"
   }
 }
 
-table Entry      | text: Str {
+table ListItem   | text: Str {
   bare           | "ann@x"
   named          | "Bo <bo@x>"
   quoted_name    | `"cy@y, \"Cy, C\\" <cy@x>`
@@ -78,10 +78,10 @@ table Entry      | text: Str {
   masked         | "lu at x.org"
 }
 
-test "where a list is cut doesn't change its addresses" (entries: List<Entry>, room: u8) {
-  list = entries.map(entry => entry.text).join(each(",", ",\n ", "; "))
+test "where a list is cut doesn't change its addresses" (items: List<ListItem>, room: u8) {
+  list = items.map(item => item.text).join(each(",", ",\n ", "; "))
   message = "To: {list}\n\n"
-  piece_bytes = 40 + Int(room) % 64  // Any one entry fits.
+  piece_bytes = 40 + Int(room) % 64  // Any one item fits.
   expect addresses(Header.of(message, piece_bytes), "to") == addresses(Header.of(message), "to")
 }
 

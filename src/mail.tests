@@ -54,7 +54,7 @@ test "a masked address keeps its domain when its tag ends in a dot" {
   expect read_header(["From: ann+jr. at example.org"]).senders == hashes(["ann@example.org"])
 }
 
-table Entry     | text: Str                          | person: Str {
+table Recipient | text: Str                          | person: Str {
   bare          | "ann@x.org"                        | "ann@x.org"
   tagged        | "Ann+jr.@x.org"                    | "ann@x.org"
   quoted        | `"ann+me at y.org, too"@x.org`     | "ann@x.org"
@@ -75,11 +75,13 @@ table Mask | text: Str {
   spaced   | "  at  "
 }
 
-test "a list names the same people, whichever of them are masked" (entries: List<(Entry, Mask)>) {
+test "a list names the same people, whichever of them are masked" (
+  recipients: List<(Recipient, Mask)>,
+) {
   // Only a domain with a dot tells a masked address from a name.
-  list = entries.map(((entry, mask)) => entry.text.replace("@x.", "{mask.text}x."))
+  list = recipients.map(((recipient, mask)) => recipient.text.replace("@x.", "{mask.text}x."))
   expect read_header(["To: {list.join(", ")}"]).recipients
-    == hashes(entries.map(((entry, _)) => entry.person))
+    == hashes(recipients.map(((recipient, _)) => recipient.person))
 }
 
 // The parts that normalizing treats specially, which random text would seldom put together.
@@ -186,12 +188,12 @@ test "a post's senders are those of a plain model" (drawn: List<Post>) {
 
 // Few of the posts above get as far as comparing names, but all of these do.
 test "Reply-To and Cc give a list's post the sender whom From names" (
-  from: posts.Entry,
-  reply_to: posts.Entries,
-  cc: posts.Entries,
+  from: posts.NamedAddress,
+  reply_to: posts.NamedAddresses,
+  cc: posts.NamedAddresses,
 ) {
   name = each(posts.Name.all)
-  post = Post { from: posts.Entry { ..from, name, address: :list }, reply_to, cc }
+  post = Post { from: posts.NamedAddress { ..from, name, address: :list }, reply_to, cc }
   expect senders_of(post) == hashes(post.senders())
 
   to_list = Post { ..post, reply_to: [post.from] }

@@ -23,21 +23,21 @@ pub table Address | written: Str     | normal: Str? {
 
 pub type Spelling = quoted | encoded | folded
 
-pub data Entry { name: Name, address: Address, spelling: Spelling }
+pub data NamedAddress { name: Name, address: Address, spelling: Spelling }
 
-pub type Entries = List<Entry> where it.size <= 6
+pub type NamedAddresses = List<NamedAddress> where it.size <= 6
 
 pub data Post {
   has_list_post: Bool = true,
-  from: Entry,
-  is_via_list: Bool = true,  // whether " via Dev" follows the name in From
-  co_author: Entry? = none,  // in a second From field
+  from: NamedAddress,
+  is_via_list: Bool = true,         // whether " via Dev" follows the name in From
+  co_author: NamedAddress? = none,  // in a second From field
   original_from: Address? = none,
-  reply_to: Entries = [],
-  cc: Entries = [],
+  reply_to: NamedAddresses = [],
+  cc: NamedAddresses = [],
 }
 
-fn Entry.text(self, suffix: Str = "") -> Text {
+fn NamedAddress.text(self, suffix: Str = "") -> Text {
   name = "{@name.text}{suffix}"
   quoted = "\"{name.replace(`"`, `\"`)}\""
   spelled = match @spelling {
@@ -51,15 +51,15 @@ fn Entry.text(self, suffix: Str = "") -> Text {
 
 pub fn Post.header(self) -> Text {
   var header = "From: {@from.text(if @is_via_list { " via Dev" } else { "" })}\n"
-  if @co_author is some(entry) { header.add("From: {entry.text()}\n") }
+  if @co_author is some(named) { header.add("From: {named.text()}\n") }
   if @has_list_post {
     header.add("List-Post: <mailto:dev@x.org>, <mailto:dev at l.x.org>\n")
   }
 
   if @original_from is some(address) { header.add("X-Original-From: <{address.written}>\n") }
-  for (field, entries) in [("Reply-To", @reply_to), ("Cc", @cc)] {
-    for pair in entries.chunks(2) {
-      header.add("{field}: {pair.map(entry => entry.text()).join(", ")}\n")
+  for (field, addresses) in [("Reply-To", @reply_to), ("Cc", @cc)] {
+    for pair in addresses.chunks(2) {
+      header.add("{field}: {pair.map(named => named.text()).join(", ")}\n")
     }
   }
 
@@ -73,42 +73,40 @@ fn Address.is_person(self) -> Bool { @normal is not none and not @is_list() }
 fn Name.words(self) -> List<Text> { @text.words().map(word => word.trim_chars(`"`)) }
 
 // Each address in From, with the words of its name.
-fn Post.from_entries(self) -> List<(Address, List<Text>)> {
-  var entries: List<(Address, List<Text>)> = [(@from.address, @from.name.words())]
-  if @is_via_list { entries[0].1.append(["via", "Dev"]) }
-  if @co_author is some(entry) { entries.push((entry.address, entry.name.words())) }
-  entries
+fn Post.in_from(self) -> List<(Address, List<Text>)> {
+  var addresses: List<(Address, List<Text>)> = [(@from.address, @from.name.words())]
+  if @is_via_list { addresses[0].1.append(["via", "Dev"]) }
+  if @co_author is some(named) { addresses.push((named.address, named.name.words())) }
+  addresses
 }
 
 // The author whom the list took out of From, if the header says who that is.
 fn Post.moved_author(self) -> Address? {
-  list_names = @from_entries().filter(entry => entry.0.is_list()).map(entry => entry.1)
+  list_names = @in_from().filter(named => named.0.is_list()).map(named => named.1)
   if not @has_list_post or list_names.is_empty() { return none }
 
   if @original_from is some(address) and address.is_person() { return address }
 
   for words in list_names {
     if words.find_last_where(word => word == "via") is some(at) and at > 0 {
-      for entry in @reply_to + @cc {
-        if entry.address.is_person() and entry.name.words() == words[..at] { return entry.address }
+      for named in @reply_to + @cc {
+        if named.address.is_person() and named.name.words() == words[..at] { return named.address }
       }
 
       break
     }
   }
 
-  @reply_to.first_where(entry => entry.address.is_person())?.address
+  @reply_to.first_where(named => named.address.is_person())?.address
 }
 
 // Returns their addresses in normal form.
 pub fn Post.senders(self) -> List<Str> {
   if @moved_author()?.normal is some(author) { return [author] }
-  @from_entries().filter_map(entry => entry.0.normal)
+  @in_from().filter_map(named => named.0.normal)
 }
 
 pub fn Post.has_hidden_author(self) -> Bool {
-  @moved_author() is none
-    and not @senders().is_empty()
-    and @from_entries()
-      .any(((address, words)) => { (@has_list_post and address.is_list()) or words.has("via") })
+  @moved_author() is none and not @senders().is_empty() and @in_from()
+    .any(((address, words)) => { (@has_list_post and address.is_list()) or words.has("via") })
 }

@@ -1,5 +1,5 @@
 import codec
-import ./directories { Directory }
+import ./people_model { PeopleFile }
 import ./report
 import ./samples { Samples, census_of, mailbox_of }
 import ./saved
@@ -42,7 +42,7 @@ test "a compressed file is protected" {
 
 test "of all that the program reads and writes, only its CSV may be replaced" (
   mail: Samples,
-  people: Directory,
+  people: PeopleFile,
 ) {
   var registers = List<u8>(), csv = List<u8>(), tables = List<u8>()
   saved.write(census_of(mail), none, piece => registers.extend(piece))
@@ -50,7 +50,7 @@ test "of all that the program reads and writes, only its CSV may be replaced" (
   report.write(census_of(mail), piece => tables.extend(piece))
 
   expect mail.is_empty() or not may_replace(mailbox_of(mail))
-  expect people.is_empty() or not may_replace(directories.file_of(people))
+  expect people.is_empty() or not may_replace(people_model.text_of(people))
   expect not may_replace(registers) and not may_replace(tables)
   expect may_replace(csv)
 }

@@ -1,12 +1,12 @@
-import ./directories { Directory, Entry, Name, Names, counted_as, roster_of, treatment }
+import ./people_model { PeopleFile, PeopleLine, Name, Names, counted_as, roster_of, treatment }
 
 fn line(addresses: List<Text>) -> Line { Line { addresses, names_robots: false } }
 
-test "every address counts as a plain model says" (directory: Directory) {
-  people = roster_of(directory)
+test "every address counts as a plain model says" (file: PeopleFile) {
+  people = roster_of(file)
   for name in Name.all {
     expect people.counts_as(mail.hash(name.address))
-      == counted_as(directory, name.address).map(normal => mail.hash(normal))
+      == counted_as(file, name.address).map(normal => mail.hash(normal))
   }
 }
 
@@ -30,21 +30,26 @@ test "a long chain is one person, or all robots, in whichever order it's written
 }
 
 // Few enough that two different files often treat everyone alike.
-fn small_directories() -> List<List<Entry>> {
+fn small_files() -> List<List<PeopleLine>> {
   groups: List<Names> = [[:ann], [:bo], [:ann, :bo], [:cy, :bo], [:cy, :ann], [:bo, :ann, :cy]]
-  entries =
-    groups.flat_map(names => [Entry { names, kind: :person }, Entry { names, kind: :robots }])
-  entries.flat_map(first => entries.map(second => [first, second]))
+  lines = groups.flat_map(names => [
+    PeopleLine { names, kind: :person },
+    PeopleLine { names, kind: :robots },
+  ])
+  lines.flat_map(first => lines.map(second => [first, second]))
 }
 
 test "small files have one fingerprint just when they treat everyone alike" {
-  files = small_directories().map(file => (treatment(file), roster_of(file).fingerprint()))
+  files = small_files().map(file => (treatment(file), roster_of(file).fingerprint()))
   for a in files {
     for b in files { expect (a.1 == b.1) == (a.0 == b.0) }
   }
 }
 
-test "a line changes the fingerprint just when it changes someone" (file: Directory, more: Entry) {
+test "a line changes the fingerprint just when it changes someone" (
+  file: PeopleFile,
+  more: PeopleLine,
+) {
   longer = file + [more]
   fingerprint = roster_of(file).fingerprint()
   expect (roster_of(longer.reversed()).fingerprint() == fingerprint)

@@ -1,14 +1,14 @@
-import ./directories { Directory, Entry, counted_as, roster_of }
+import ./people_model { PeopleFile, PeopleLine, counted_as, roster_of }
 import ./posts { Post }
 import ./samples { Samples, Who, census_of, mailbox_of }
 
 fn scan_in_chunks(
   mailbox: Str,
   chunk_size: Int,
-  directory: [Entry] = [],
+  file: [PeopleLine] = [],
 ) -> (Census, Summary, Ending) {
   var counted = Census.new(), summary = Summary {}, rest = mailbox.bytes
-  ending = count_mailbox(edit counted, edit summary, roster_of(directory), () => {
+  ending = count_mailbox(edit counted, edit summary, roster_of(file), () => {
     if rest.is_empty() { return none }
     chunk = rest.first_items(chunk_size)
     rest = rest[chunk.size..]
@@ -30,35 +30,35 @@ test "the last byte says how a mailbox ends, whichever chunk it's in" (messages:
   expect scan_in_chunks(mailbox, each(1, 7, 4096)).2 == :mid_line
 }
 
-fn counted_people(directory: [Entry], who: Who?) -> List<mail.Person> {
+fn counted_people(file: [PeopleLine], who: Who?) -> List<mail.Person> {
   named = who else return []
-  normal = counted_as(directory, named.address) else return []
+  normal = counted_as(file, named.address) else return []
   [mail.hash(normal)]
 }
 
 test "mail is counted as a plain model of the people file says" (
   messages: Samples,
-  directory: Directory,
+  file: PeopleFile,
 ) {
   var expected = Census.new(), left_out = 0
   for sample in messages {
-    senders = counted_people(directory, sample.from)
+    senders = counted_people(file, sample.from)
     if sample.from is not none and senders.is_empty() {
       left_out += 1
     } else {
-      recipients = counted_people(directory, sample.to)
+      recipients = counted_people(file, sample.to)
       expected.add(Mail { ..samples.mail_of(sample), senders, recipients })
     }
   }
 
-  (counted, summary, _) = scan_in_chunks(mailbox_of(messages), 4096, directory)
+  (counted, summary, _) = scan_in_chunks(mailbox_of(messages), 4096, file)
   expect counted == expected
   expect summary == Summary { ..scan_in_chunks(mailbox_of(messages), 4096).1, left_out }
 }
 
 test "a message that a person sent with a robot is the person's" {
   mailbox = "From -\nFrom: ann@example.org, bo@example.org\nTo: cy@example.net\n\n"
-  expect scan_in_chunks(mailbox, 4096, [Entry { names: [:ann], kind: :robots }])
+  expect scan_in_chunks(mailbox, 4096, [PeopleLine { names: [:ann], kind: :robots }])
     == scan_in_chunks(mailbox.replace("ann@example.org, ", ""), 4096)
 }
 

@@ -2,7 +2,7 @@
 import codec
 import sha256
 import server/scenarios { CommandResult, read_file_bytes, run_command, write_file }
-import ../directories { Directory }
+import ../people_model { PeopleFile }
 import ../main { expected_report, message, refusal, with_tool }
 import ../samples { Samples, mailbox_of }
 
@@ -226,16 +226,16 @@ test "runs merge if their people files say the same in other words" with scenari
 test "two runs merge into one run's result, unless they treat someone differently" (
   a: Samples,
   b: Samples,
-  file: Directory,
-  more: directories.Entry,
+  file: PeopleFile,
+  more: people_model.PeopleLine,
 ) with scenarios {
-  agree = directories.treatment(file + [more]) == directories.treatment(file)
+  agree = people_model.treatment(file + [more]) == people_model.treatment(file)
   with_tool(() => {
     write_file("a", mailbox_of(a))
     write_file("b", mailbox_of(b))
-    write_file("people", directories.file_of(file))
-    write_file("reversed", directories.file_of(file.reversed()))
-    write_file("more", directories.file_of([more]))
+    write_file("people", people_model.text_of(file))
+    write_file("reversed", people_model.text_of(file.reversed()))
+    write_file("more", people_model.text_of([more]))
     whole = run_command("scan a b --people people --save whole.ull")
     expect run_command("scan a --people people --save a.ull").exit_code == 0
     expect run_command("scan b --people more --people reversed --save b.ull").exit_code == 0

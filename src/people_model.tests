@@ -19,25 +19,25 @@ pub type Names = List<Name> where 1 <= it.size <= 3
 // Robots are rarer than people, or most files would make everyone one.
 pub type Kind = person | commented | respelled | robots
 
-pub data Entry { names: Names, kind: Kind }
+pub data PeopleLine { names: Names, kind: Kind }
 
-pub type Directory = List<Entry> where it.size <= 6
+pub type PeopleFile = List<PeopleLine> where it.size <= 6
 
-pub fn roster_of(directory: [Entry]) -> Roster {
-  Roster.of(directory.map(entry => Line {
-    addresses: entry.names.map(name => copy name.address),
-    names_robots: entry.kind is :robots,
+pub fn roster_of(file: [PeopleLine]) -> Roster {
+  Roster.of(file.map(line => Line {
+    addresses: line.names.map(name => copy name.address),
+    names_robots: line.kind is :robots,
   }))
 }
 
 // Returns none for a robot.
-pub fn counted_as(directory: [Entry], address: Str) -> Text? {
+pub fn counted_as(file: [PeopleLine], address: Str) -> Text? {
   var joined: List<Text> = [address]
-  for _ in directory {
-    for entry in directory {
-      if entry.names.any(name => joined.has(name.address)) {
-        if entry.kind is :robots { return none }
-        for name in entry.names { _ = joined.push_unique(name.address) }
+  for _ in file {
+    for line in file {
+      if line.names.any(name => joined.has(name.address)) {
+        if line.kind is :robots { return none }
+        for name in line.names { _ = joined.push_unique(name.address) }
       }
     }
   }
@@ -45,15 +45,15 @@ pub fn counted_as(directory: [Entry], address: Str) -> Text? {
   joined.min_by(normal => copy normal.bytes)
 }
 
-pub fn treatment(directory: [Entry]) -> List<Text?> {
-  Name.all.map(name => counted_as(directory, name.address))
+pub fn treatment(file: [PeopleLine]) -> List<Text?> {
+  Name.all.map(name => counted_as(file, name.address))
 }
 
-pub fn file_of(directory: [Entry]) -> Text {
-  var file = ""
-  for entry in directory {
-    addresses = entry.names.map(name => "<{name.address}>").join(" ")
-    file.add(match entry.kind {
+pub fn text_of(file: [PeopleLine]) -> Text {
+  var text = ""
+  for line in file {
+    addresses = line.names.map(name => "<{name.address}>").join(" ")
+    text.add(match line.kind {
       :person => "{addresses}\n"
       :commented => "# <bo@example.org>\n\nAnn! {addresses} # <cy@example.net>\n"
       :respelled => "{addresses.upper_ascii().replace("@", "+tag at ")}\r\n \t\r\n"
@@ -61,5 +61,5 @@ pub fn file_of(directory: [Entry]) -> Text {
     })
   }
 
-  file
+  text
 }
