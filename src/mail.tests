@@ -1,10 +1,10 @@
 import time
 import ./posts { Post }
 
-fn read_header(lines: [Str]) -> Mail {
-  Mail.read(mbox.Message {
-    bytes: concat([lines.join("\r\n"), "\r\n\r\nTo: body@example.org\r\n"]),
-  })
+// Reads a message that has these lines in its header. `received_at` is its separator's date.
+fn read_header(lines: [[u8]], received_at: Moment? = none) -> Mail {
+  bytes = concat([lines.join("\r\n"), "\r\n\r\nTo: body@example.org\r\n"])
+  Mail.read(mbox.Message { bytes, received_at })
 }
 
 fn hashes(addresses: [Str]) -> List<Person> { addresses.map(normal => xxh.xxh64(normal)) }
@@ -127,10 +127,8 @@ test "masked addresses are one person just when they differ in their tags alone"
   expect (a.person() == b.person()) == (Masked { ..a, tag } == b)
 }
 
-fn read_bytes(header: [u8]) -> Mail { Mail.read(mbox.Message { bytes: concat([header, "\n\n"]) }) }
-
 test "two addresses in Latin-1 are two people, though no charset is named" {
-  expect read_bytes(concat(["To: m", [u8(0xfc)], "ller@x, m", [u8(0xf6)], "ller@x"])).recipients
+  expect read_header([concat(["To: m", [u8(0xfc)], "ller@x, m", [u8(0xf6)], "ller@x"])]).recipients
     == hashes(["müller@x", "möller@x"])
 }
 
@@ -151,8 +149,8 @@ test "no byte is lost from an address or an ID: one that isn't UTF-8 is Windows-
   var threads = Set<Label?>()
   for byte in 0x80..=0xff {
     letter = "{unlike_latin_1.char_list().get(byte - 0x80) else Char(u8(byte))}"
-    found = read_bytes(concat([filler, header_with([u8(byte)]), label]))
-    expect found == read_bytes(concat([header_with(letter), label]))
+    found = read_header([concat([filler, header_with([u8(byte)]), label])])
+    expect found == read_header([concat([header_with(letter), label])])
     threads.add(found.thread)
   }
 
@@ -180,7 +178,7 @@ test "a list isn't a recipient, and doesn't hide an author" {
   expect read_header([post, "From: dev@example.org"]).senders == hashes(["dev@example.org"])
 }
 
-fn senders_of(post: Post) -> List<Person> { read_bytes(post.header()).senders }
+fn senders_of(post: Post) -> List<Person> { read_header([post.header()]).senders }
 
 test "a post's senders are those of a plain model" (drawn: List<Post>) {
   for post in drawn { expect senders_of(post) == hashes(post.senders()) }
@@ -203,17 +201,17 @@ test "Reply-To and Cc give a list's post the sender whom From names" (
 test "wherever replies go, an author who's named is the sender" (others: List<posts.Address>) {
   name = each("", "Dev", "Zoe")
   strangers = others.map(address => "Reply-To: {name} <{address.written}>\n")
-  expect read_bytes(concat([
-    "From: Cy via Dev <dev@x.org>\nList-Post: <mailto:dev@x.org>\n",
-    strangers.join(""),
-    "{each("Reply-To", "Cc")}: Cy <cy@x.org>\n",
-  ])).senders == hashes(["cy@x.org"])
+  expect read_header([
+    "From: Cy via Dev <dev@x.org>",
+    "List-Post: <mailto:dev@x.org>",
+    "{strangers.join("")}{each("Reply-To", "Cc")}: Cy <cy@x.org>",
+  ]).senders == hashes(["cy@x.org"])
 }
 
 test "others in Cc never change a sender" (post: Post, cc: List<posts.Address>) {
   name = each("", "Dev", "Zoe")
   strangers = cc.map(address => "Cc: {name} <{address.written}>\n").join("")
-  expect read_bytes(concat([strangers, post.header(), strangers])).senders == senders_of(post)
+  expect read_header([strangers + post.header() + strangers]).senders == senders_of(post)
 }
 
 test "a name in a comment, or one that's only alike, isn't the author's" {
@@ -307,8 +305,8 @@ test "a list is recognized by a link that's masked just as its address is" {
 }
 
 fn sent_at(date: Str) -> Text {
-  message = mbox.Message { bytes: concat(["Date: {date}\n\n"]), received_at: Moment.epoch() }
-  Mail.read(message).sent_at.map(moment => time.format(moment)) else "none"
+  read_header(["Date: {date}"], Moment.epoch()).sent_at.map(moment => time.format(moment))
+    else "none"
 }
 
 // The separator line's date, which is 1970 here, stands in for one that can't be read.

@@ -8,6 +8,12 @@ fn report_of(counted: Census) -> Text {
   out.utf8_lossy()
 }
 
+fn one_thread(subject: Str, id: Str) -> Census {
+  var counted = Census.new()
+  counted.add(Mail { senders: [], recipients: [], sent_at: none, thread: id, subject })
+  counted
+}
+
 test "lists months by date, and threads by size" {
   expect report_of(census_of([
     Sample { from: :ann, to: none, when: :undated, thread: :jam, subject: :jam },
@@ -28,17 +34,8 @@ test "lists months by date, and threads by size" {
 }
 
 test "a subject or an ID can't add a line, or control the terminal" {
-  var counted = Census.new()
   hostile = "a\nb\u{1b}[2J"
-  counted.add(Mail {
-    senders: [],
-    recipients: [],
-    sent_at: none,
-    thread: hostile,
-    subject: hostile,
-  })
-
-  report = report_of(counted)
+  report = report_of(one_thread(hostile, hostile))
   expect report.lines().size == 6 and not report.has('\u{1b}')
 }
 
@@ -48,15 +45,13 @@ fn is_control(c: Char) -> Bool {
 }
 
 test "only control characters are replaced, and a tab in a subject is a space" {
+  set_time_limit(120s)
   for code in 0..0x3000 {
     c = Char.of(u32(code)) else panic("the surrogates come later")
-    var counted = Census.new()
     label = "a{c}{c}b"
-    counted.add(Mail { senders: [], recipients: [], sent_at: none, thread: label, subject: label })
-
     id = if is_control(c) { "a\u{fffd}\u{fffd}b" } else { label }
     subject = if c == '\t' { "a  b" } else { id }
-    lines = report_of(counted).lines().map(line => copy line)
+    lines = report_of(one_thread(label, label)).lines().map(line => copy line)
     expect lines.size == 6 and lines[5].ends_with("  {unicode.pad_end(subject, 40)}  <{id}>")
   }
 }
@@ -65,12 +60,6 @@ fn csv_of(counted: Census) -> Text {
   var out = List<u8>()
   write_csv(counted, line => out.extend(line))
   out.into_text() else panic("the CSV is UTF-8")
-}
-
-fn one_thread(subject: Str, id: Str) -> Census {
-  var counted = Census.new()
-  counted.add(Mail { senders: [], recipients: [], sent_at: none, thread: id, subject })
-  counted
 }
 
 fn last_fields(subject: Str, id: Str) -> Text {

@@ -1,4 +1,4 @@
-import ./people_model { PeopleFile, PeopleLine, Name, Names, counted_as, roster_of, treatment }
+import ./people_model { Name, Names, PeopleFile, PeopleLine, counted_as, roster_of, treatment }
 
 fn line(addresses: List<Text>) -> Line { Line { addresses, names_robots: false } }
 
