@@ -37,10 +37,10 @@ type Inputs = List<cli.FileOrDash> where it.size > 0
 // A census, and the fingerprint of the people files that it was counted with.
 type Outcome { counted: Census, fingerprint: Fingerprint? }
 
-// Why the run stopped, in words for the user.
-type Failure { message: Text }
+// Why the run stopped at a file, in words for the user.
+type Refusal { file: Text, reason: Text }
 
-const disagreement = "saved with a different people file"
+fn Refusal.new(file: Str, reason: Str) -> Refusal { Refusal { file, reason } }
 
 // The program has one way to change a file, and only uses it on a path that has passed a check. So
 // it is with the lock, which makes an empty file if there's none.
@@ -80,7 +80,7 @@ fn read_people(files: [cli.File]) -> Roster {
       number += 1
       line = if number == 1 { written.strip_prefix("\u{feff}") else written } else { written[..] }
       parsed = people_file.parse_line(line) catch problem {
-        fail Failure { message: "{file.text()}: line {number}: {problem.message}" }
+        fail Refusal(file.text(), "line {number}: {problem.message}")
       }
 
       lines.push(parsed else continue)
@@ -99,7 +99,7 @@ fn scan_mailboxes(mailboxes: Inputs, people: Roster) -> Outcome {
     ending = scan.count_mailbox(edit counted, edit summary, people, () => input.next()) catch e {
       match e {
         io.Error(failure) => fail failure
-        mbox.FormatError(_) => fail Failure { message: "{mailbox.text()}: not an mbox file" }
+        mbox.FormatError(_) => fail Refusal(mailbox.text(), "not an mbox file")
         mbox.TooLargeError(_) => panic("messages have no size limit")
       }
     }
@@ -123,19 +123,28 @@ fn merge_files(files: Inputs) -> Outcome {
 
   var counted = Census.new(), first: Fingerprint? = none
   for index, file in files {
-    var input = io.reader_or_stdin(file.path())
-    fingerprint = saved.merge_into(
-      edit counted,
-      size => read_up_to(edit input, size),
-    ) catch saved.Problem(problem) {
-      fail Failure { message: "{file.text()}: {problem.message}" }
-    }
-
+    input = io.reader_or_stdin(file.path())
+    fingerprint = read_saved(file.text(), input, read => saved.merge_into(edit counted, read))
     if index == 0 { first = fingerprint }
-    if fingerprint != first { fail Failure { message: "{file.text()}: {disagreement}" } }
+    check_agrees(file.text(), fingerprint, first)
   }
 
   Outcome { counted, fingerprint: first }
+}
+
+// Hands a saved file to one of saved.stet's readers, and refuses the file if that finds a problem.
+fn read_saved<T>(
+  name: Str,
+  take input: io.Reader,
+  parse: fn(fn(Size) -> List<u8> fails io.Error) -> T fails io.Error | saved.Problem,
+) -> T {
+  parse(size => read_up_to(edit input, size)) catch saved.Problem(problem) {
+    fail Refusal(name, problem.message)
+  }
+}
+
+fn check_agrees(name: Str, found: Fingerprint?, expected: Fingerprint?) {
+  if found != expected { fail Refusal(name, "saved with a different people file") }
 }
 
 fn read_up_to(edit input: io.Reader, size: Size) -> List<u8> {
@@ -197,13 +206,13 @@ fn check_replaceable(out: cli.File, command: Command) {
 
   // Two merges that both added to one running total could lose each other's work.
   if is_input(out, command) {
-    fail Failure { message: "{out.text()}: --save can't replace one of the inputs" }
+    fail Refusal(out.text(), "--save can't replace one of the inputs")
   }
 
   if existing.kind is not :file
       or (existing.size > 0
         and io.open(out.path()).read_exact(0, saved.signature.size) != saved.signature.bytes) {
-    fail Failure { message: "{out.text()}: --save only replaces a file of saved registers" }
+    fail Refusal(out.text(), "--save only replaces a file of saved registers")
   }
 }
 
@@ -236,19 +245,15 @@ fn check_nothing_lost(out: cli.File, merged: Outcome) {
   existing = io.stat(out.path()) else return
   if existing.size == 0 { return }
 
-  var input = io.reader(out.path())
-  (fingerprint, is_included) = saved.compare(
-    merged.counted,
-    size => read_up_to(edit input, size),
-  ) catch saved.Problem(problem) {
-    fail Failure { message: "{out.text()}: {problem.message}" }
-  }
-
-  if fingerprint != merged.fingerprint { fail Failure { message: "{out.text()}: {disagreement}" } }
+  input = io.reader(out.path())
+  (fingerprint, is_included) =
+    read_saved(out.text(), input, read => saved.compare(merged.counted, read))
+  check_agrees(out.text(), fingerprint, merged.fingerprint)
   if not is_included {
-    fail Failure {
-      message: "{out.text()}: --save would lose what's in this file, since the merge doesn't include it",
-    }
+    fail Refusal(
+      out.text(),
+      "--save would lose what's in this file, since the merge doesn't include it",
+    )
   }
 }
 
@@ -269,12 +274,12 @@ fn check_csv_replaceable(out: cli.File, options: Options) {
   }
 
   if is_input(out, options.command) {
-    fail Failure { message: "{out.text()}: --csv can't replace one of the inputs" }
+    fail Refusal(out.text(), "--csv can't replace one of the inputs")
   }
 
   // Unlike `is_same_file`, this compares files that aren't there yet.
   if options.save is some(registers) and io.is_within(out.path(), registers.path()) {
-    fail Failure { message: "{out.text()}: --csv and --save can't share a file" }
+    fail Refusal(out.text(), "--csv and --save can't share a file")
   }
 
   // Opening a pipe would wait for its writer. The save refuses one.
@@ -282,7 +287,7 @@ fn check_csv_replaceable(out: cli.File, options: Options) {
 
   var existing = io.reader(out.path())
   if not protected.may_replace(read_up_to(edit existing, protected.start_bytes)) {
-    fail Failure { message: "{out.text()}: --csv only replaces an empty file or an earlier CSV" }
+    fail Refusal(out.text(), "--csv only replaces an empty file or an earlier CSV")
   }
 }
 
@@ -372,7 +377,7 @@ fn main() -> u8 {
   options = cli.read<Options>("census") catch e { return cli.report(e) }
   run(options) catch e {
     message = match e {
-      Failure(failure) => failure.message
+      Refusal(refusal) => "{refusal.file}: {refusal.reason}"
       io.Error(failure) => failure.unquoted()
     }
 
