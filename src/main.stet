@@ -4,8 +4,8 @@ import io
 import system
 import extra/mbox
 import ./census { Census }
+import ./file_kind { FileKind }
 import ./people_file
-import ./protected
 import ./report
 import ./roster { Fingerprint, Roster }
 import ./saved
@@ -47,12 +47,12 @@ fn Refusal.new(file: Str, reason: Str) -> Refusal { Refusal { file, reason } }
 claim never uses files except [files.read, io.save_with, io.lock]
 
 claim before io.lock(path, _, _) {
-  any check_replaceable(out, _) returned _ { out.path() == path }
+  any check_save_may_replace(out, _) returned _ { out.path() == path }
 }
 
 claim before io.save_with(path, _, _) {
-  (last check_replaceable(out, _) returned _ and out.path() == path)
-    or (last check_csv_replaceable(out, _) returned _ and out.path() == path)
+  (last check_save_may_replace(out, _) returned _ and out.path() == path)
+    or (last check_csv_may_replace(out, _) returned _ and out.path() == path)
 }
 
 // Nothing is saved or printed unless the whole count has succeeded.
@@ -174,46 +174,73 @@ fn take_census(command: Command) -> Outcome {
   }
 }
 
-fn named_inputs(command: Command) -> List<cli.File> {
-  match command {
-    :scan(mailboxes, options) => mailboxes.filter_map(input => input.file()) + options.people
-    :merge(files) => files.filter_map(input => input.file())
-  }
-}
-
-fn is_input(out: cli.File, command: Command) -> Bool {
-  named_inputs(command).any(input => io.is_same_file(input.path(), out.path()))
-}
-
-// Only saved registers or an empty file may be replaced. Otherwise `scan --save *.mbox` would
+// --save only replaces saved registers or an empty file. Otherwise `scan --save *.mbox` would
 // destroy the first mailbox.
-fn check_replaceable(out: cli.File, command: Command) {
+fn check_save_may_replace(out: cli.File, command: Command) {
   claim if succeeds {
     any io.stat(path) returned found {
       path == out.path()
         and if found is some(existing) {
           existing.kind is :file
-            and (existing.size <= 0
-              or (any io.open(opened) returned _ { opened == path }
-                and any io.File.read_exact(_, at, _) returned start {
-                  at == 0 and start == saved.signature.bytes
-                }))
+            and (existing.size <= 0 or any read_kind(file) returned :registers { file == out })
         }
     }
   }
 
   existing = io.stat(out.path()) else return
-
-  // Two merges that both added to one running total could lose each other's work.
-  if is_input(out, command) {
-    fail Refusal(out.text(), "--save can't replace one of the inputs")
-  }
-
-  if existing.kind is not :file
-      or (existing.size > 0
-        and io.open(out.path()).read_exact(0, saved.signature.size) != saved.signature.bytes) {
+  check_not_input(out, "--save", command)
+  if existing.kind is not :file or (existing.size > 0 and read_kind(out) is not :registers) {
     fail Refusal(out.text(), "--save only replaces a file of saved registers")
   }
+}
+
+// --csv only replaces an earlier CSV or an empty file, for the same reason.
+fn check_csv_may_replace(out: cli.File, options: Options) {
+  claim if succeeds {
+    any io.stat(path) returned found {
+      path == out.path()
+        and if found is some(existing) and existing.kind is :file {
+          any read_kind(file) returned kind { file == out and kind is :empty | :csv }
+        }
+    }
+  }
+
+  check_not_input(out, "--csv", options.command)
+
+  // Unlike `is_same_file`, this compares files that aren't there yet.
+  if options.save is some(registers) and io.is_within(out.path(), registers.path()) {
+    fail Refusal(out.text(), "--csv and --save can't share a file")
+  }
+
+  // Reading a pipe would wait for its writer. The save itself refuses one, or a folder.
+  if io.stat(out.path())?.kind == :file and read_kind(out) is not :empty | :csv {
+    fail Refusal(out.text(), "--csv only replaces an empty file or an earlier CSV")
+  }
+}
+
+// How a file begins doesn't protect every input, such as an empty people file or a merge's own.
+fn check_not_input(out: cli.File, option: Str, command: Command) {
+  inputs = match command {
+    :scan(mailboxes, options) => mailboxes.filter_map(input => input.file()) + options.people
+    :merge(files) => files.filter_map(input => input.file())
+  }
+
+  if inputs.any(input => io.is_same_file(input.path(), out.path())) {
+    fail Refusal(out.text(), "{option} can't replace one of the inputs")
+  }
+}
+
+fn read_kind(file: cli.File) -> FileKind {
+  claim if succeeds {
+    any io.open(path) returned _ { path == file.path() }
+      and any io.File.read_at(_, at, buffer) returned size {
+        at == 0 and buffer.size == file_kind.start_bytes and result == FileKind.of(buffer[..size])
+      }
+  }
+
+  var start = List.filled(file_kind.start_bytes, u8(0))
+  size = io.open(file.path()).read_at(0, edit start)
+  FileKind.of(start[..size])
 }
 
 // Keeps other merges from replacing the file until the result is dropped.
@@ -257,48 +284,14 @@ fn check_nothing_lost(out: cli.File, merged: Outcome) {
   }
 }
 
-// Only an earlier CSV or an empty file may be replaced. Otherwise `scan --csv *.mbox` would destroy
-// the first mailbox.
-fn check_csv_replaceable(out: cli.File, options: Options) {
-  claim if succeeds {
-    any io.stat(path) returned found {
-      path == out.path()
-        and if found is some(existing) and existing.kind is :file {
-          any io.reader(opened) returned _ { opened == path }
-            and any read_up_to(_, size) returned start {
-              size == protected.start_bytes
-                and any protected.may_replace(asked) returned true { asked == start }
-            }
-        }
-    }
-  }
-
-  if is_input(out, options.command) {
-    fail Refusal(out.text(), "--csv can't replace one of the inputs")
-  }
-
-  // Unlike `is_same_file`, this compares files that aren't there yet.
-  if options.save is some(registers) and io.is_within(out.path(), registers.path()) {
-    fail Refusal(out.text(), "--csv and --save can't share a file")
-  }
-
-  // Opening a pipe would wait for its writer. The save refuses one.
-  if io.stat(out.path())?.kind != :file { return }
-
-  var existing = io.reader(out.path())
-  if not protected.may_replace(read_up_to(edit existing, protected.start_bytes)) {
-    fail Refusal(out.text(), "--csv only replaces an empty file or an earlier CSV")
-  }
-}
-
 fn count_and_save(options: Options) -> Census {
   claim before io.save_with(path, _, _) {
-    last check_replaceable(out, _) returned _ and out.path() == path
+    last check_save_may_replace(out, _) returned _ and out.path() == path
   }
 
   // The check is made again once the count is written, just before the file is replaced.
   claim if succeeds {
-    after saved.write returned _ { check_replaceable returned _ }
+    after saved.write returned _ { check_save_may_replace returned _ }
   }
 
   // What a merge has written is then compared with the file that it's about to replace.
@@ -312,7 +305,7 @@ fn count_and_save(options: Options) -> Census {
 
   var counted = Census.new()
   if options.save is some(out) {
-    check_replaceable(out, options.command)
+    check_save_may_replace(out, options.command)
 
     var turn: io.Lock? = none
 
@@ -320,7 +313,7 @@ fn count_and_save(options: Options) -> Census {
     io.save_with(out.path(), add => {
       outcome = take_census(options.command)
       saved.write(outcome.counted, outcome.fingerprint, add)
-      check_replaceable(out, options.command)  // An archive may have been put there meanwhile.
+      check_save_may_replace(out, options.command)  // An archive may have been put there meanwhile.
       if options.command is :merge(_) {
         turn = take_turn(out)
         check_nothing_lost(out, outcome)
@@ -339,17 +332,17 @@ fn count_and_save(options: Options) -> Census {
 
 fn count_into_csv(out: cli.File, options: Options) -> Census {
   claim if succeeds {
-    after report.write_csv returned _ { check_csv_replaceable returned _ }
+    after report.write_csv returned _ { check_csv_may_replace returned _ }
   }
 
-  check_csv_replaceable(out, options)
+  check_csv_may_replace(out, options)
 
   // As with --save, the count is made inside the save, and the check is made again after it.
   var counted = Census.new()
   io.save_with(out.path(), add => {
     counted = count_and_save(options)
     report.write_csv(counted, add)
-    check_csv_replaceable(out, options)
+    check_csv_may_replace(out, options)
   })
 
   counted
