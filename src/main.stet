@@ -243,17 +243,6 @@ fn read_kind(file: cli.File) -> FileKind {
   FileKind.of(start[..size])
 }
 
-// Keeps other merges from replacing the file until the result is dropped.
-fn take_turn(out: cli.File) -> io.Lock {
-  loop {
-    before = io.stat(out.path())
-    lock = io.lock(out.path())
-
-    // The merge that had the lock may have put another file at that name.
-    if io.stat(out.path()) == before { return lock }
-  }
-}
-
 // A merge only replaces registers that it includes. Otherwise `merge --save *.ull` would destroy
 // the first file.
 fn check_nothing_lost(out: cli.File, merged: Outcome) {
@@ -284,9 +273,56 @@ fn check_nothing_lost(out: cli.File, merged: Outcome) {
   }
 }
 
-fn count_and_save(options: Options) -> Census {
+// Like `io.save_with`, but returns what `fill` did. So that's still held as the file is replaced.
+fn save_returning<T>(
+  out: cli.File,
+  fill: fn(fn([u8]) fails io.Error) -> T fails io.Error | Refusal,
+) -> T {
+  var made: T? = none
+  io.save_with(out.path(), add => { made = fill(add) })
+  made else panic("a save that succeeds has called fill")
+}
+
+// Counting inside a save finds a folder that can't be written before the long part begins. The file
+// is checked again afterward, since an archive may have been put there meanwhile.
+fn count_into_registers(out: cli.File, command: Command, add: fn([u8]) fails io.Error) -> Outcome {
+  outcome = take_census(command)
+  saved.write(outcome.counted, outcome.fingerprint, add)
+  check_save_may_replace(out, command)
+  outcome
+}
+
+fn save_scan(out: cli.File, command: Command) -> Outcome {
+  save_returning(out, add => count_into_registers(out, command, add))
+}
+
+// The turn lasts until the file has been replaced, so no other merge can save after the comparison.
+fn save_merge(out: cli.File, command: Command) -> Outcome {
+  (merged, _turn) = save_returning(out, add => {
+    outcome = count_into_registers(out, command, add)
+    turn = take_turn(out)
+    check_nothing_lost(out, outcome)
+    (outcome, turn)
+  })
+
+  merged
+}
+
+// Keeps other merges from replacing the file until the result is dropped.
+fn take_turn(out: cli.File) -> io.Lock {
+  loop {
+    before = io.stat(out.path())
+    lock = io.lock(out.path())
+
+    // The merge that had the lock may have put another file at that name.
+    if io.stat(out.path()) == before { return lock }
+  }
+}
+
+// Takes the census, and with --save also saves its registers.
+fn count(options: Options) -> Census {
   claim before io.save_with(path, _, _) {
-    last check_save_may_replace(out, _) returned _ and out.path() == path
+    last check_save_may_replace(file, _) returned _ and file.path() == path
   }
 
   // The check is made again once the count is written, just before the file is replaced.
@@ -297,37 +333,18 @@ fn count_and_save(options: Options) -> Census {
   // What a merge has written is then compared with the file that it's about to replace.
   claim if succeeds and options.command is :merge(_) {
     after saved.write(written, fingerprint, _) returned _ {
-      any check_nothing_lost(out, merged) returned _ {
-        options.save == out and merged.counted == written and merged.fingerprint == fingerprint
+      any check_nothing_lost(file, merged) returned _ {
+        options.save == file and merged.counted == written and merged.fingerprint == fingerprint
       }
     }
   }
 
-  var counted = Census.new()
-  if options.save is some(out) {
-    check_save_may_replace(out, options.command)
-
-    var turn: io.Lock? = none
-
-    // Counting inside the save finds a folder that can't be written before the long part begins.
-    io.save_with(out.path(), add => {
-      outcome = take_census(options.command)
-      saved.write(outcome.counted, outcome.fingerprint, add)
-      check_save_may_replace(out, options.command)  // An archive may have been put there meanwhile.
-      if options.command is :merge(_) {
-        turn = take_turn(out)
-        check_nothing_lost(out, outcome)
-      }
-
-      counted = take outcome.counted
-    })
-
-    _ = take turn  // The file has been replaced, so the next merge may look at it.
-  } else {
-    counted = take_census(options.command).counted
+  out = options.save else return take_census(options.command).counted
+  check_save_may_replace(out, options.command)
+  match options.command {
+    :scan(_, _) => save_scan(out, options.command).counted
+    :merge(_) => save_merge(out, options.command).counted
   }
-
-  counted
 }
 
 fn count_into_csv(out: cli.File, options: Options) -> Census {
@@ -338,25 +355,19 @@ fn count_into_csv(out: cli.File, options: Options) -> Census {
   check_csv_may_replace(out, options)
 
   // As with --save, the count is made inside the save, and the check is made again after it.
-  var counted = Census.new()
-  io.save_with(out.path(), add => {
-    counted = count_and_save(options)
+  save_returning(out, add => {
+    counted = count(options)
     report.write_csv(counted, add)
     check_csv_may_replace(out, options)
+    counted
   })
-
-  counted
 }
 
 fn run(options: Options) {
   claim if options.csv is none { report.write_csv never called }
 
   csv_file = options.csv?.file()
-  counted = if csv_file is some(out) {
-    count_into_csv(out, options)
-  } else {
-    count_and_save(options)
-  }
+  counted = if csv_file is some(out) { count_into_csv(out, options) } else { count(options) }
 
   // This comes last, since `| head` ends the program.
   if options.csv is not none and csv_file is none {
