@@ -3,12 +3,9 @@ import xxh
 import zone
 import extra/mbox
 import extra/mime
-import ./address
 import ./header { Header }
+import ./identity { Person, person }
 import ./list_post
-
-// The hash of a normalized address. Saved registers depend on it, so it must never change.
-pub type Person = u64
 
 // A thread keeps its ID and its subject, so both are cut short to keep its size fixed.
 pub const max_label_bytes = 200
@@ -38,22 +35,6 @@ pub fn Mail.read(message: mbox.Message) -> Mail {
       .trim()
       .first_bytes(max_label_bytes),
   }
-}
-
-// Returns none for an empty address, such as a bounce's `<>`.
-pub fn person(written: Str) -> Person? {
-  claim (result is none) == (address.normal_form(written.char_list()).size == 0)
-
-  normal = address.normalize(written.char_list())
-  if normal.is_empty() { none } else { hash(Text.from_chars(normal)) }
-}
-
-pub fn hash(normal: Str) -> Person { xxh.xxh64(normal) }
-
-// Only the normal form is hashed, so all that address.stet proves of it holds of the hashes too.
-pub proof fn one_address_has_one_hash(a: Str, b: Str) {
-  require address.normal_form(a.char_list()) == address.normal_form(b.char_list())
-  claim person(a) == person(b)
 }
 
 fn people(headers: Header, fields: [Str]) -> List<Person> {

@@ -7,7 +7,7 @@ fn read_header(lines: [[u8]], received_at: Moment? = none) -> Mail {
   Mail.read(mbox.Message { bytes, received_at })
 }
 
-fn hashes(addresses: [Str]) -> List<Person> { addresses.map(normal => xxh.xxh64(normal)) }
+fn hashes(addresses: [Str]) -> List<identity.Person> { addresses.map(normal => xxh.xxh64(normal)) }
 
 test "reads a whole header" {
   expect read_header([
@@ -84,23 +84,6 @@ test "a list names the same people, whichever of them are masked" (
     == hashes(recipients.map(((recipient, _)) => recipient.person))
 }
 
-// The parts that normalizing treats specially, which random text would seldom put together.
-table Part  | text: Str {
-  name      | "Ann"
-  space     | " "
-  at        | "AT"
-  mask      | " at "
-  at_sign   | "@"
-  plus      | "+"
-  quote     | `"`
-  backslash | `\`
-}
-
-test "an address and its normal form are one person" (parts: List<Part>) {
-  written = parts.map(part => part.text).join("")
-  expect person(Text.from_chars(address.normalize(written.char_list()))) == person(written)
-}
-
 table Spaced | text: Str {
   english    | " at "
   spanish    | " en "
@@ -112,7 +95,7 @@ table Spaced | text: Str {
 
 data Masked { is_ann: Bool, tag: u8?, mask: Spaced, is_at_x: Bool }
 
-fn Masked.person(self) -> List<Person> {
+fn Masked.person(self) -> List<identity.Person> {
   name = if @is_ann { "ann" } else { "+15550100" }
   tag = @tag.map(number => "+{number}") else ""
   domain = if @is_at_x { "x.org" } else { "x+y.org" }
@@ -157,10 +140,6 @@ test "no byte is lost from an address or an ID: one that isn't UTF-8 is Windows-
   expect threads.size == 128
 }
 
-test "the hash that saved registers depend on hasn't changed" {
-  expect person("a") == 0xd24e_c4f1_a98c_6e5b  // XXH64's published value for "a"
-}
-
 test "a header that says nothing names nobody" {
   expect read_header([each("From: <>", "From:", "From: Ann <ann@", "To: undisclosed-recipients:;")])
     == Mail { senders: [], recipients: [], sent_at: none, thread: none, subject: "" }
@@ -178,7 +157,7 @@ test "a list isn't a recipient, and doesn't hide an author" {
   expect read_header([post, "From: dev@example.org"]).senders == hashes(["dev@example.org"])
 }
 
-fn senders_of(post: Post) -> List<Person> { read_header([post.header()]).senders }
+fn senders_of(post: Post) -> List<identity.Person> { read_header([post.header()]).senders }
 
 test "a post's senders are those of a plain model" (drawn: List<Post>) {
   for post in drawn { expect senders_of(post) == hashes(post.senders()) }

@@ -1,4 +1,5 @@
 import csv
+import ./identity
 import ./mail { Mail }
 import ./samples { Sample, Samples, census_of }
 
@@ -99,7 +100,7 @@ test "the CSV has the report's rows and numbers, in its order" (some_mail: Sampl
   var counted = census_of(some_mail)
 
   // With enough people, a row's six numbers all differ, and some have four digits.
-  people = List.filled_by(Int(crowd) % 3000, n => mail.hash("{n}@x"))
+  people = List.filled_by(Int(crowd) % 3000, n => identity.hash("{n}@x"))
   counted.add(Mail {
     senders: copy people[..people.size / 2],
     recipients: people,

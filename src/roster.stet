@@ -1,7 +1,8 @@
 // Who is who: whom each address counts as, by the lines of the people files.
 import graph { UnionFind }
 import sha256 { Sha256 }
-import ./mail { Mail, Person }
+import ./identity { Person }
+import ./mail { Mail }
 import ./people_file { Line }
 
 // An address that counts as itself is in neither field, and a robot has no alias.
@@ -11,8 +12,8 @@ pub fn Roster.of(lines: [Line]) -> Roster {
   // The addresses on a line count alike, and so do those of a chain. A robot is nobody.
   claim every line in lines {
     every normal in line.addresses {
-      result.counts_as(mail.hash(normal)) == result.counts_as(mail.hash(line.addresses[0]))
-        and if line.names_robots { result.counts_as(mail.hash(normal)) is none }
+      result.counts_as(identity.hash(normal)) == result.counts_as(identity.hash(line.addresses[0]))
+        and if line.names_robots { result.counts_as(identity.hash(normal)) is none }
     }
   }
 
@@ -24,7 +25,7 @@ pub fn Roster.of(lines: [Line]) -> Roster {
           group.has(counted)
         } else {
           any line in lines {
-            line.names_robots and group.has(mail.hash(line.addresses[0]))
+            line.names_robots and group.has(identity.hash(line.addresses[0]))
           }
         }
       }
@@ -35,16 +36,16 @@ pub fn Roster.of(lines: [Line]) -> Roster {
   var robot_firsts = Set<Person>()
   for at, line in lines {
     invariant every done in lines[..at] {
-      if done.names_robots { robot_firsts.has(firsts[mail.hash(done.addresses[0])]) }
+      if done.names_robots { robot_firsts.has(firsts[identity.hash(done.addresses[0])]) }
     }
 
     invariant every first in robot_firsts {
       any done in lines {
-        done.names_robots and firsts.get(mail.hash(done.addresses[0])) == first
+        done.names_robots and firsts.get(identity.hash(done.addresses[0])) == first
       }
     }
 
-    if line.names_robots { robot_firsts.add(firsts[mail.hash(line.addresses[0])]) }
+    if line.names_robots { robot_firsts.add(firsts[identity.hash(line.addresses[0])]) }
   }
 
   var aliases = Map<Person, Person>(), robots = Set<Person>()
@@ -72,7 +73,7 @@ pub fn Roster.of(lines: [Line]) -> Roster {
 pub spec fn is_apart(group: Set<Person>, lines: [Line]) -> Bool {
   every line in lines {
     every normal in line.addresses {
-      group.has(mail.hash(normal)) == group.has(mail.hash(line.addresses[0]))
+      group.has(identity.hash(normal)) == group.has(identity.hash(line.addresses[0]))
     }
   }
 }
@@ -81,8 +82,8 @@ pub spec fn is_apart(group: Set<Person>, lines: [Line]) -> Bool {
 fn first_addresses(lines: [Line]) -> Map<Person, Person> {
   claim every line in lines {
     every normal in line.addresses {
-      result.has(mail.hash(normal))
-        and result.get(mail.hash(normal)) == result.get(mail.hash(line.addresses[0]))
+      result.has(identity.hash(normal))
+        and result.get(identity.hash(normal)) == result.get(identity.hash(line.addresses[0]))
     }
   }
 
@@ -108,7 +109,7 @@ fn first_addresses(lines: [Line]) -> Map<Person, Person> {
 }
 
 fn in_byte_order(lines: [Line]) -> Set<Person> {
-  Set.of(lines.flat_map(line => line.addresses).sorted().map(normal => mail.hash(normal)))
+  Set.of(lines.flat_map(line => line.addresses).sorted().map(normal => identity.hash(normal)))
 }
 
 fn join(lines: [Line], named: Set<Person>) -> UnionFind {
@@ -135,8 +136,8 @@ fn join(lines: [Line], named: Set<Person>) -> UnionFind {
 
 spec fn is_joined(groups: UnionFind, addresses: [Text], named: Set<Person>) -> Bool {
   every normal in addresses {
-    named.position(mail.hash(normal)) is some(number)
-      and named.position(mail.hash(addresses[0])) is some(first)
+    named.position(identity.hash(normal)) is some(number)
+      and named.position(identity.hash(addresses[0])) is some(first)
       and groups.smallest_in_set(number) == groups.smallest_in_set(first)
   }
 }
@@ -149,7 +150,7 @@ spec fn keeps_apart(groups: UnionFind, group: Set<Person>, named: Set<Person>) -
 }
 
 fn number_of(normal: Str, named: Set<Person>) -> Size {
-  named.position(mail.hash(normal)) else panic("every address has a number")
+  named.position(identity.hash(normal)) else panic("every address has a number")
 }
 
 // Returns none for a robot.

@@ -5,8 +5,8 @@ fn line(addresses: List<Text>) -> Line { Line { addresses, names_robots: false }
 test "every address counts as a plain model says" (file: PeopleFile) {
   people = roster_of(file)
   for name in Name.all {
-    expect people.counts_as(mail.hash(name.address))
-      == counted_as(file, name.address).map(normal => mail.hash(normal))
+    expect people.counts_as(identity.hash(name.address))
+      == counted_as(file, name.address).map(normal => identity.hash(normal))
   }
 }
 
@@ -17,16 +17,16 @@ test "a long chain is one person, or all robots, in whichever order it's written
   match each(0..3) {
     0 => {}
     1 => lines.reverse()
-    else => lines.sort_by(link => mail.hash(link.addresses[0]))
+    else => lines.sort_by(link => identity.hash(link.addresses[0]))
   }
 
   people = Roster.of(lines)
-  expected = if has_robot { none } else { some(mail.hash("000@x")) }
+  expected = if has_robot { none } else { some(identity.hash("000@x")) }
   for n in 0..=500 {
-    expect people.counts_as(mail.hash("{n.zero_pad(3)}@x")) == expected
+    expect people.counts_as(identity.hash("{n.zero_pad(3)}@x")) == expected
   }
 
-  expect people.counts_as(mail.hash("501@x")) == mail.hash("501@x")
+  expect people.counts_as(identity.hash("501@x")) == identity.hash("501@x")
 }
 
 // Few enough that two different files often treat everyone alike.

@@ -1,6 +1,7 @@
 // Generated mail for the tests of several modules. Each part has few values, so that they overlap.
 import time
 import ./census { Census }
+import ./identity
 import ./mail { Mail }
 
 pub table Who | address: Str {
@@ -23,9 +24,9 @@ pub data Sample { from: Who?, to: Who?, when: When, thread: Topic?, subject: Top
 
 pub type Samples = List<Sample> where it.size <= 12
 
-fn people(who: Who?) -> List<mail.Person> {
+fn people(who: Who?) -> List<identity.Person> {
   named = who else return []
-  [mail.person(named.address) else panic("a sample's address isn't empty")]
+  [identity.person(named.address) else panic("a sample's address isn't empty")]
 }
 
 pub fn mail_of(sample: Sample) -> Mail {

@@ -1,3 +1,4 @@
+import ./identity
 import ./people_model { PeopleFile, PeopleLine, counted_as, roster_of }
 import ./posts { Post }
 import ./samples { Samples, Who, census_of, mailbox_of }
@@ -30,10 +31,10 @@ test "the last byte says how a mailbox ends, whichever chunk it's in" (messages:
   expect scan_in_chunks(mailbox, each(1, 7, 4096)).2 == :mid_line
 }
 
-fn counted_people(file: [PeopleLine], who: Who?) -> List<mail.Person> {
+fn counted_people(file: [PeopleLine], who: Who?) -> List<identity.Person> {
   named = who else return []
   normal = counted_as(file, named.address) else return []
-  [mail.hash(normal)]
+  [identity.hash(normal)]
 }
 
 test "mail is counted as a plain model of the people file says" (
