@@ -1,11 +1,12 @@
 // Reads from a message's header who wrote it, to whom, when, and in which thread.
 import xxh
-import zone
 import extra/mbox
 import extra/mime
+import ./dates
 import ./header { Header }
 import ./identity { Person, person }
 import ./list_post
+import ./thread_id
 
 // A thread keeps its ID and its subject, so both are cut short to keep its size fixed.
 pub const max_label_bytes = 200
@@ -29,8 +30,8 @@ pub fn Mail.read(message: mbox.Message) -> Mail {
     senders,
     has_hidden_author,
     recipients: recipients(headers, list),
-    sent_at: date(headers) else message.received_at,
-    thread: thread_id(headers).map(id => id_label(id)),
+    sent_at: dates.sent_at(headers) else message.received_at,
+    thread: thread_id.find(headers).map(id => id_label(id)),
     subject: mime.decode_header_text(headers.get("subject") else "")
       .trim()
       .first_bytes(max_label_bytes),
@@ -139,54 +140,6 @@ fn plain_name(mailbox: mime.Mailbox) -> Text { untabbed(mailbox.name).replace("\
 
 // Folding a line can leave a tab where there was a space.
 pub fn untabbed(text: Str) -> Text { text.replace("\t", " ") }
-
-fn date(headers: Header) -> Moment? {
-  value = try headers.get("date")
-  parsed = try (zone.parse_email_date(value) else parse_without_last_words(value))
-  if parsed.offset is not none { return parsed.moment() }
-
-  written = parsed.local_time()
-  written.date.at(written.time)  // With no zone that we know, it's taken as UTC.
-}
-
-// A zone such as `Pacific Standard Time` or `--500` makes the whole date unreadable. Two words
-// after the time are kept if they can be, for `10:00 PM -0500` and `10:00:00 EST 2020`.
-fn parse_without_last_words(date_field: Str) -> zone.ParsedTime? {
-  words = date_field.words().list()
-  time_at = try words.find_where(word => word.has(':'))
-  for kept in reverse 0..=2 {
-    start = words.first_items(time_at + 1 + kept).join(" ")
-    if zone.parse_email_date(start) is some(parsed) { return parsed }
-  }
-
-  none
-}
-
-// Each message has to name its thread by itself, since following a chain of replies would mean
-// remembering every message.
-fn thread_id(headers: Header) -> Text? {
-  for field in ["references", "in-reply-to", "message-id"] {
-    value = headers.get(field) else continue
-    if mime.parse_message_ids(without_author(value)).first() is some(id) { return id }
-  }
-
-  none
-}
-
-// Older programs describe the parent in words, with its author's address in angle brackets before
-// the ID: `Message from Bo <bo@x> of DATE <ID>`, `Bo <bo@x>'s message <ID>` or `"Bo <bo@x>" <ID>`.
-fn without_author(value: [u8]) -> [u8] {
-  (before, some(after)) = value.cut('>') else return value
-  follows_from = after.words().first() is some(next)
-    and (next == "of" or next == "dated")
-    and before.words().any(word => word.equals_no_case_ascii("from"))
-
-  if follows_from or after.starts_with("'s") or (after.starts_with("\"") and after.has('<')) {
-    after
-  } else {
-    value
-  }
-}
 
 // A long ID ends in its hash, so that two which begin alike stay apart.
 fn id_label(id: Str) -> Label {

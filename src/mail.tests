@@ -2,7 +2,7 @@ import time
 import ./posts { Post }
 
 // Reads a message that has these lines in its header. `received_at` is its separator's date.
-fn read_header(lines: [[u8]], received_at: Moment? = none) -> Mail {
+pub fn read_header(lines: [[u8]], received_at: Moment? = none) -> Mail {
   bytes = concat([lines.join("\r\n"), "\r\n\r\nTo: body@example.org\r\n"])
   Mail.read(mbox.Message { bytes, received_at })
 }
@@ -281,94 +281,6 @@ test "a list is recognized by a link that's masked just as its address is" {
   list = "dev{each(" en ", " на ", "(a)", " (at) ", "[at]", " [at] ", " _at_ ", "  at  ")}x.org"
   expect read_header(["List-Post: <mailto:{list}>", "To: {list}, bo@x"]).recipients
     == hashes(["bo@x"])
-}
-
-fn sent_at(date: Str) -> Text {
-  read_header(["Date: {date}"], Moment.epoch()).sent_at.map(moment => time.format(moment))
-    else "none"
-}
-
-// The separator line's date, which is 1970 here, stands in for one that can't be read.
-test sent_at {
-  "Wed, 31 Jan 2024 23:30:00 -0500" => "2024-02-01T04:30:00.000Z"
-  "31 Jan 2024 23:30:00"            => "2024-01-31T23:30:00.000Z"
-  "31 Dec 9999 23:30:00 -0500"      => "1970-01-01T00:00:00.000Z"
-  "31 Feb 2024 10:00:00 +0000"      => "1970-01-01T00:00:00.000Z"
-  "yesterday"                       => "1970-01-01T00:00:00.000Z"
-}
-
-test "a date whose zone is spelled out keeps its month" {
-  expect sent_at("Mon, 3 Feb 2020 10:00:00 Pacific Standard Time") == "2020-02-03T10:00:00.000Z"
-}
-
-table Written  | text: Str                      | utc: Str {
-  plain        | "Mon, 3 Feb 2020 22:00:00"     | "2020-02-03T22:00:00.000Z"
-  evening      | "3 Feb 2020 10:00 PM"          | "2020-02-03T22:00:00.000Z"
-  with_offset  | "3 Feb 2020 22:00:00 -0500"    | "2020-02-04T03:00:00.000Z"
-  both         | "3 Feb 2020 10:00 PM -0500"    | "2020-02-04T03:00:00.000Z"
-  asctime      | "Mon Feb  3 22:00:00 EST 2020" | "2020-02-04T03:00:00.000Z"
-  no_such_day  | "31 Feb 2020 22:00:00"         | "1970-01-01T00:00:00.000Z"
-  no_such_hour | "3 Feb 2020 25:00:00"          | "1970-01-01T00:00:00.000Z"
-  no_year      | "Mon Feb  3 22:00:00"          | "1970-01-01T00:00:00.000Z"
-}
-
-table Unknown | text: Str {
-  name        | "Pacific"
-  kind        | "Standard"
-  foreign     | "Mitteleuropäische"
-  quoted      | `"GMT"`
-  two_signs   | "--500"
-  too_far     | "+9999"
-}
-
-test "a zone that isn't known never changes a date" (written: Written, zone_words: List<Unknown>) {
-  expect sent_at("{written.text} {zone_words.map(word => word.text).join(" ")}") == written.utc
-}
-
-test "a thread is named by its first reference, or else the parent, or else the message" {
-  own = "Message-ID: <3@x>"
-  parent = "In-Reply-To: Bo's message <2@x>"
-  expect read_header([own, parent, "References: <1@x>", " <2@x>"]).thread == "1@x"
-  expect read_header([own, parent, "References: <>"]).thread == "2@x"
-  expect read_header([own]).thread == "3@x"
-}
-
-test "a reply from MH joins its parent's thread" {
-  expect read_header([
-    "In-Reply-To: Message from Bo Diaz <bo@example.org>",
-    `   of "Mon, 15 Jan 2024 10:00:00 GMT." <tea@example.org>`,
-  ]).thread == "tea@example.org"
-}
-
-// How mail programs have described a parent. Some leave out its ID.
-table Description | text: Str {
-  mh              | `Message from WHO of "WHEN" ID`
-  mh_with_no_id   | `Message from WHO of "WHEN"`
-  mush            | "Mail from WHO dated WHEN ID"
-  rmail           | "WHO's message of WHEN ID"
-  gnus_with_no_id | `WHO's message of "WHEN"`
-  gnus            | `ID (WHO's message of "WHEN")`
-  quoted          | `"WHO" ID`
-  elm             | `ID from "WHO" at WHEN`
-  mutt            | "ID; from WHO on WHEN"
-  id_in_words     | "Your message ID of WHEN"
-  id_then_author  | "Message ID from WHO of WHEN"
-  quoted_id       | `Your message "ID"`
-}
-
-test "a reply's thread is its parent's or its own, however the parent is described" {
-  description = each(Description.all).text
-  who = each("Bo", "bo@x (Bo)", "Bo <bo@x>", "<bo@x>")
-  described = description
-    .replace("WHO", who)
-    .replace("WHEN", "Mon, 15 Jan 2024 10:00:00 GMT")
-    .replace("ID", "<parent@x>")
-    .replace(" ", each(" ", "\r\n\t"))
-
-  // A reply to this reply may copy the words into its References.
-  field = each("In-Reply-To", "References")
-  expect read_header(["{field}: {described}", "Message-ID: <own@x>"]).thread
-    == if description.contains("ID") { "parent@x" } else { "own@x" }
 }
 
 test "long IDs and subjects are cut short, and the IDs stay apart" {
