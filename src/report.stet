@@ -5,7 +5,6 @@ import time
 import unicode
 import ./census { Census, Tally }
 import ./estimate { Estimate }
-import ./mail
 
 const headings = "  senders        95% range  participants        95% range"
 
@@ -65,7 +64,7 @@ fn each_row<E>(counted: Census, visit: fn(Row) fails E) {
 }
 
 // Tabs are kept until now, since they're in saved files and can decide a tie between subjects.
-fn shown_subject(subject: Str) -> Text { printf.replace_control_chars(mail.untabbed(subject)) }
+fn shown_subject(subject: Str) -> Text { printf.replace_control_chars(subject.replace("\t", " ")) }
 
 fn largest_first(counted: Census) -> List<(Str, Counts)> {
   var rows = List<(Str, Counts)>()
