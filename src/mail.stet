@@ -25,10 +25,10 @@ pub data Mail {
 pub fn Mail.read(message: mbox.Message) -> Mail {
   headers = Header.of(message.bytes)
   list = mailing_list.addresses(headers)
-  (senders, has_hidden_author) = mailing_list.find_senders(headers, list)
+  senders = mailing_list.senders(headers, list)
   Mail {
-    senders,
-    has_hidden_author,
+    senders: senders.people,
+    has_hidden_author: senders.has_hidden_author,
     recipients: mailing_list.recipients(headers, list),
     sent_at: dates.sent_at(headers) else message.received_at,
     thread: thread_id.find(headers).map(id => id_label(id)),

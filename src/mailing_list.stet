@@ -1,8 +1,11 @@
 // Finds who sent a message, and to whom, given that a mailing list isn't a person. A list is known
 // by the links in its List-Post field (RFC 2369).
-import extra/mime
+import extra/mime { Mailbox }
 import ./header { Header }
 import ./identity { Person, person }
+
+// With a hidden author, the people in From only stand in for whoever wrote the message.
+pub data Senders { people: List<Person>, has_hidden_author: Bool }
 
 // The addresses of the list that passed the message on, which isn't a person.
 pub fn addresses(headers: Header) -> Set<Person> {
@@ -18,18 +21,19 @@ pub fn recipients(headers: Header, list: Set<Person>) -> List<Person> {
   named
 }
 
-// Returns the senders, and whether they stand in for an author who wasn't found.
-pub fn find_senders(headers: Header, list: Set<Person>) -> (List<Person>, Bool) {
+pub fn senders(headers: Header, list: Set<Person>) -> Senders {
   // The list never passes for an author.
-  claim if result.0.any(sender => list.has(sender)) { result.1 }
+  claim if result.people.any(sender => list.has(sender)) { result.has_hidden_author }
 
   from = people(headers, ["from"])
   is_from_list = from.any(sender => list.has(sender))
-  if is_from_list and moved_author(headers, list) is some(author) { return ([author], false) }
+  if is_from_list and moved_author(headers, list) is some(author) {
+    return Senders { people: [author], has_hidden_author: false }
+  }
 
   // An archive may have dropped List-Post, and put the name in a comment.
   is_hidden = is_from_list or (not from.is_empty() and headers.any_value("from", has_via))
-  (from, is_hidden)
+  Senders { people: from, has_hidden_author: is_hidden }
 }
 
 fn people(headers: Header, fields: [Str]) -> List<Person> {
@@ -45,13 +49,45 @@ fn people(headers: Header, fields: [Str]) -> List<Person> {
 
 // To pass DMARC, a list may put itself in From, and move the author to one of the other fields.
 fn moved_author(headers: Header, list: Set<Person>) -> Person? {
-  first_other(headers, "x-original-from", list)
+  first_found(headers, ["x-original-from"], mailbox => unless_list(mailbox, list))
     else author_by_name(headers, list)
-    else first_other(headers, "reply-to", list)
+    else first_found(headers, ["reply-to"], mailbox => unless_list(mailbox, list))
 }
 
-fn first_other(headers: Header, field: Str, list: Set<Person>) -> Person? {
-  people(headers, [field]).first_where(author => not list.has(author))
+// Others are in Reply-To and Cc too, in any order, so only the name tells which is the author.
+fn author_by_name(headers: Header, list: Set<Person>) -> Person? {
+  claim if result is some(found) { not list.has(found) }
+
+  name = try first_found(headers, ["from"], mailbox => name_before_via(mailbox, list))
+  first_found(headers, ["reply-to", "cc"], mailbox => {
+    if plain_name(mailbox) == name { unless_list(mailbox, list) } else { none }
+  })
+}
+
+// Asks `find` about each mailbox in these fields in turn, and returns its first answer.
+fn first_found<T: Owned>(headers: Header, fields: [Str], find: fn(Mailbox) -> T?) -> T? {
+  claim if result is not none {
+    any mailbox: Mailbox { identical(find(mailbox), result) }
+  }
+
+  var found: T? = none
+  for field in fields {
+    headers.each_mailbox(field, mailbox => {
+      invariant if found is not none {
+        any seen: Mailbox { identical(find(seen), found) }
+      }
+
+      if found is none { found = find(mailbox) }
+    })
+  }
+
+  found
+}
+
+// The mailbox's person, unless its address is empty or is the list's.
+fn unless_list(mailbox: Mailbox, list: Set<Person>) -> Person? {
+  named = try person(mailbox.address)
+  if list.has(named) { none } else { named }
 }
 
 // What a list puts between the author's name and its own, as in `Ann via Dev`.
@@ -63,46 +99,18 @@ fn has_via(value: [u8]) -> Bool {
     and untabbed(mime.decode_header_text(value)).contains(via)
 }
 
-// Others are in Reply-To and Cc too, in any order, so only the name tells which is the author.
-fn author_by_name(headers: Header, list: Set<Person>) -> Person? {
-  claim if result is some(found) { not list.has(found) }
+// The author's name, if this mailbox is the list's and gives one. A blank name is passed over,
+// since it would match an address that has no name.
+fn name_before_via(mailbox: Mailbox, list: Set<Person>) -> Text? {
+  if not list.has(try person(mailbox.address)) { return none }
 
-  name = try name_before_via(headers, list)
-  var author: Person? = none
-  for field in ["reply-to", "cc"] {
-    headers.each_mailbox(field, mailbox => {
-      invariant if author is some(found) { not list.has(found) }
-
-      if author is none
-          and plain_name(mailbox) == name
-          and person(mailbox.address) is some(named)
-          and not list.has(named) {
-        author = named
-      }
-    })
-  }
-
-  author
-}
-
-// A blank name is passed over, since it would match an address that has no name.
-fn name_before_via(headers: Header, list: Set<Person>) -> Text? {
-  var name: Text? = none
-  headers.each_mailbox("from", mailbox => {
-    if name is none
-        and person(mailbox.address) is some(sender)
-        and list.has(sender)
-        and plain_name(mailbox).cut_last_text(via) is (before, some(_))
-        and not before.is_blank() {
-      name = before
-    }
-  })
-
-  name
+  name = plain_name(mailbox)
+  (before, some(_)) = name.cut_last_text(via) else return none
+  if before.is_blank() { none } else { before }
 }
 
 // extra/mime leaves the quotes that were escaped or encoded.
-fn plain_name(mailbox: mime.Mailbox) -> Text { untabbed(mailbox.name).replace("\"", "") }
+fn plain_name(mailbox: Mailbox) -> Text { untabbed(mailbox.name).replace("\"", "") }
 
 // Folding a line can leave a tab where there was a space.
 fn untabbed(text: Str) -> Text { text.replace("\t", " ") }
