@@ -1,4 +1,4 @@
-fn addresses(header: Header, name: Str) -> List<Text> {
+pub fn addresses(header: Header, name: Str) -> List<Text> {
   var found = List<Text>()
   header.each_mailbox(name, mailbox => found.push(mailbox.address))
   found
@@ -62,39 +62,6 @@ test "words are found wherever they are in a long field, and only in that field"
         .any_value("from", value => mime.decode_header_text(value).contains(" via "))
       == (field == "From")
   }
-}
-
-table ListItem   | text: Str {
-  bare           | "ann@x"
-  named          | "Bo <bo@x>"
-  quoted_name    | `"cy@y, \"Cy, C\\" <cy@x>`
-  unquoted_name  | "Lee, Di <di@x>"
-  encoded_name   | "=?utf-8?Q?Lee,_Eva?= <eva@x>"
-  quoted_address | `"flo@y,f"@x`
-  comment        | `gus@x (a@y, (b@y, c), \), "d)`
-  escaped        | `kit@y\,k@x`
-  route          | "<@y,@z:hal@x>"
-  group          | "Team: ida@x, jo@x;"
-  masked         | "lu at x.org"
-}
-
-test "where a list is cut doesn't change its addresses" (items: List<ListItem>, room: u8) {
-  list = items.map(item => item.text).join(each(",", ",\n ", "; "))
-  message = "To: {list}\n\n"
-  piece_bytes = 40 + Int(room) % 64  // Any one item fits.
-  expect addresses(Header.of(message, piece_bytes), "to") == addresses(Header.of(message), "to")
-}
-
-fn addresses_in_pieces(list: Str) -> List<Text> { addresses(Header.of("To:{list}\n\n", 12), "to") }
-
-test addresses_in_pieces {
-  "root,ann,bo,cy,di"     => ["root", "ann", "bo", "cy", "di"]
-  `root,"ann,bo,cy"`      => ["root", `"ann,bo,cy"`]
-  "a at x (,),b at x (,)" => ["a at x", "b at x"]
-  "a@x,(b@x,c@x,d@x,e@x"  => ["a@x", "'b@x", "c@x", "d@x", "e@x"]
-  "a@x,1234567890@x,b@x"  => ["a@x", "1234567890@x", "b@x"]
-  "a@x,1234567890a@x,b@x" => ["a@x", "b@x"]
-  "a@x,1234567890a@x"     => ["a@x"]
 }
 
 test "any bytes can be read as a long header" (value: [u8], rest: [u8]) {

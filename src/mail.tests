@@ -46,45 +46,6 @@ test "one person has one hash, however the address is written" {
   expect read_header(["From: {from}"]).senders == hashes(["ann@example.org"])
 }
 
-test "a masked address is counted when a named one follows it" {
-  expect read_header(["To: ann at example.org, Bo <bo@example.org>"]).recipients
-    == hashes(["ann@example.org", "bo@example.org"])
-}
-
-test "a masked address keeps its domain when its tag ends in a dot" {
-  expect read_header(["From: ann+jr. at example.org"]).senders == hashes(["ann@example.org"])
-}
-
-table Recipient | text: Str                          | person: Str {
-  bare          | "ann@x.org"                        | "ann@x.org"
-  tagged        | "Ann+jr.@x.org"                    | "ann@x.org"
-  quoted        | `"ann+me at y.org, too"@x.org`     | "ann@x.org"
-  dotted        | "bo.@x.co.jp"                      | "bo.@x.co.jp"
-  commented     | "cy@x.org (Cy at y.org, and Di)"   | "cy@x.org"
-  named         | "Di <di@x.org>"                    | "di@x.org"
-  name_with_at  | "Eva at Work, Lee <eva@x.org>"     | "eva@x.org"
-  name_and_site | "Lee, Flo at y.org <flo@x.org>"    | "flo@x.org"
-  name_and_note | "Lee (at y.org, too), Gus <gus@x>" | "gus@x"
-  group         | "Team: hal@x.org;"                 | "hal@x.org"
-}
-
-table Mask | text: Str {
-  unmasked | "@"
-  mailman  | " at "
-  capitals | " AT "
-  folded   | "\r\n\tat "
-  spaced   | "  at  "
-}
-
-test "a list names the same people, whichever of them are masked" (
-  recipients: List<(Recipient, Mask)>,
-) {
-  // Only a domain with a dot tells a masked address from a name.
-  list = recipients.map(((recipient, mask)) => recipient.text.replace("@x.", "{mask.text}x."))
-  expect read_header(["To: {list.join(", ")}"]).recipients
-    == hashes(recipients.map(((recipient, _)) => recipient.person))
-}
-
 table Spaced | text: Str {
   english    | " at "
   spanish    | " en "

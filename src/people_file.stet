@@ -3,7 +3,7 @@
 //     Ann Lee <ann@x.org> <alee@old.example>   # moved in 2019
 //     ! <builds@ci.example> <tracker@x.org>
 import ./address
-import ./header
+import ./address_list
 
 // The addresses are in normal form.
 pub data Line { addresses: List<Text>, names_robots: Bool } where addresses.size > 0
@@ -36,7 +36,7 @@ pub fn parse_line(written: [u8]) -> Line? {
     (inside, some(after)) = rest[at + 1..].cut('>') else fail Problem.unclosed
     if inside.has('<') { fail Problem.unclosed }
 
-    normal = address.normalize(header.address_in_brackets(inside).char_list())
+    normal = address.normalize(address_list.address_in_brackets(inside).char_list())
     if normal.is_empty() { fail Problem.empty_address }
     addresses.push(Text.from_chars(normal))
     rest = after
