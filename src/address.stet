@@ -1,4 +1,12 @@
 // Gives each person's address one spelling, so that it always has the same hash.
+//
+// Archives often mask an @ as " at ". Three places undo that, since each has different doubts:
+// - `unmask`, here, is given one whole address, so any " at " will do if there's no @. This is the
+//   rule that says who is who, and what the other two find still goes through it.
+// - `address_list.with_sure_masks_undone` comes earlier, while addresses are still mixed with names
+//   such as `Eva at Work`. It only undoes a mask that can't be part of a name.
+// - `mailing_list.spellings` is given a link, where a space may have been left by folding. It can't
+//   tell which spaces are the mask's, so it keeps several guesses.
 import unicode { fold_char }
 
 // Folds case, drops quoting, undoes Mailman's mask and drops the plus-tag, so that both

@@ -2,7 +2,7 @@
 import extra/mime { Mailbox }
 
 pub fn each_mailbox(list: Str, visit: fn(Mailbox)) {
-  for mailbox in mime.parse_mailboxes_lossy(unmasked(list)) { visit(mailbox) }
+  for mailbox in mime.parse_mailboxes_lossy(with_sure_masks_undone(list)) { visit(mailbox) }
 }
 
 // Returns the address that a header would give for this text in angle brackets, or the text itself
@@ -14,14 +14,14 @@ pub fn address_in_brackets(inside: Str) -> Text {
 }
 
 // extra/mime only knows an address by its @, and would take `ann at x.org, Bo <bo@x>` for one name
-// and Bo's address. A mask that could be part of a name is left for address.normalize.
-fn unmasked(list: [u8]) -> List<u8> {
+// and Bo's address. So this can't wait for `address.unmask`, which gets any mask that's left.
+fn with_sure_masks_undone(list: [u8]) -> List<u8> {
   if not list.words().any(word => word.equals_no_case_ascii("at")) { return list }
 
   var plain = copy list, nesting = Nesting {}
   for at, c in list {
     _ = nesting.encloses(c)
-    if is_mask(list, at) and not nesting.in_quotes and nesting.comments == 0 {
+    if is_sure_mask(list, at) and not nesting.in_quotes and nesting.comments == 0 {
       plain[at..at + 2].copy_from("@ ")  // Spaces around an @ are dropped.
     }
   }
@@ -32,7 +32,8 @@ fn unmasked(list: [u8]) -> List<u8> {
 const domain_ends = ascii_set(" \t\r\n,;()<>@\"")
 
 // Whether the word "at" begins here, and is followed by a domain with a dot, and by no more words.
-fn is_mask(list: [u8], at: Size) -> Bool {
+// So it's not the one in `Eva at Work, Lee <eva@x>` or in `Flo at y.org <flo@x>`.
+fn is_sure_mask(list: [u8], at: Size) -> Bool {
   if at == 0 { return false }
   [' ' | '\t', 'a' | 'A', 't' | 'T', space, ..] = list[at - 1..] else return false
   if not space.is_space() { return false }
@@ -74,7 +75,7 @@ fn best_separator(list: [u8]) -> Size? {
     } else if separators.has(c) {
       if has_address { after_address = at } else { after_words = at }
       has_address = false
-    } else if c == '@' or c == '>' or is_mask(list, at) {
+    } else if c == '@' or c == '>' or is_sure_mask(list, at) {
       has_address = true
     }
   }

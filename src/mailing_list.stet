@@ -138,23 +138,30 @@ fn links(field: Str) -> List<Text> {
   mime.parse_message_ids(escaped).map(link => link.percent_decode() else panic("it's escaped"))
 }
 
-// A space in a link was left by folding, unless it's part of a mask.
+// The addresses that a link's text may stand for. Its spaces were left by folding, unless they're
+// part of a mask, and masks vary too much to tell. (address.stet compares the ways of unmasking.)
 fn spellings(written: Str) -> List<Text> {
   if not written.has(' ') { return [written] }
 
   words = written.words().list()
-  joined = words.join("")
-  if unescaped(joined).has('@') { return [joined] }
+  unfolded = words.join("")
+  if unescaped(unfolded).has('@') { return [unfolded] }  // Nothing is masked.
 
-  unfolded = if words.find_last_where(word => word.equals_no_case_ascii("at")) is some(at)
-      and 0 < at < words.size - 1 {
-    "{words[..at].join("")}@{words[at + 1..].join("")}"
-  } else {
-    joined
-  }
+  [
+    // Every space is a fold's, but for those of any " at ", as in `de v at x.org`.
+    joined_by_at_sign(words) else unfolded,
+    // The spaces are another mask's, as in `dev en x.org`, and a fold may have widened them.
+    words.join(" "),
+    // The mask has a run of spaces, as `dev (at) x.org` does once extra/mime drops its comment.
+    written,
+  ]
+}
 
-  // Masks vary, and there's no telling which spaces are another's, as in `dev en x.org`.
-  [unfolded, words.join(" "), written]
+// `address.unmask` can't do this later, since the mask's spaces go along with the folds'.
+fn joined_by_at_sign(words: [Str]) -> Text? {
+  at = try words.find_last_where(word => word.equals_no_case_ascii("at"))
+  if at == 0 or at == words.size - 1 { return none }
+  "{words[..at].join("")}@{words[at + 1..].join("")}"
 }
 
 // Some lists don't escape their address, so a % may be just a %.
