@@ -68,6 +68,8 @@ claim before saved.write(_, fingerprint, _) {
   last take_census returned outcome and outcome.fingerprint == fingerprint
 }
 
+// Reading the inputs
+
 fn read_people(files: [cli.File]) -> Roster {
   claim if succeeds { io.reader.calls.size == files.size }
 
@@ -174,6 +176,8 @@ fn take_census(command: Command) -> Outcome {
   }
 }
 
+// May this file be replaced?
+
 // --save only replaces saved registers or an empty file. Otherwise `scan --save *.mbox` would
 // destroy the first mailbox.
 fn check_save_may_replace(out: cli.File, command: Command) {
@@ -218,7 +222,7 @@ fn check_csv_may_replace(out: cli.File, options: Options) {
   }
 }
 
-// How a file begins doesn't protect every input, such as an empty people file or a merge's own.
+// No input is ever replaced. Its kind isn't enough for that, since it may be empty or be registers.
 fn check_not_input(out: cli.File, option: Str, command: Command) {
   inputs = match command {
     :scan(mailboxes, options) => mailboxes.filter_map(input => input.file()) + options.people
@@ -273,7 +277,9 @@ fn check_nothing_lost(out: cli.File, merged: Outcome) {
   }
 }
 
-// Like `io.save_with`, but returns what `fill` did. So that's still held as the file is replaced.
+// Writing the outputs
+
+// Like `io.save_with`, but passes on what `fill` returns, once the file has been replaced.
 fn save_returning<T>(
   out: cli.File,
   fill: fn(fn([u8]) fails io.Error) -> T fails io.Error | Refusal,
