@@ -1,8 +1,10 @@
 // Reads the value of a field such as To, which is a list of addresses with their names.
 import extra/mime { Mailbox }
 
-pub fn each_mailbox(list: Str, visit: fn(Mailbox)) {
-  for mailbox in mime.parse_mailboxes_lossy(with_sure_masks_undone(list)) { visit(mailbox) }
+pub fn each_mailbox(take list: Text, visit: fn(Mailbox)) {
+  for mailbox in mime.parse_mailboxes_lossy(with_sure_masks_undone(list.into_bytes())) {
+    visit(mailbox)
+  }
 }
 
 // Returns the address that a header would give for this text in angle brackets, or the text itself
@@ -15,7 +17,7 @@ pub fn address_in_brackets(inside: Str) -> Text {
 
 // extra/mime only knows an address by its @, and would take `ann at x.org, Bo <bo@x>` for one name
 // and Bo's address. So this can't wait for `address.unmask`, which gets any mask that's left.
-fn with_sure_masks_undone(list: [u8]) -> List<u8> {
+fn with_sure_masks_undone(take list: List<u8>) -> List<u8> {
   if not list.words().any(word => word.equals_no_case_ascii("at")) { return list }
 
   var plain = copy list, nesting = Nesting {}
