@@ -24,6 +24,24 @@ test "scans a file, or standard input" with scenarios {
   })
 }
 
+test "the README's example prints what it shows" with scenarios {
+  stdout = """
+    month       senders        95% range  participants        95% range
+    2024-01           3              3-4             4              4-5
+    2024-02           2              2-3             2              2-3
+    all               4              4-5             4              4-5
+
+    thread      senders        95% range  participants        95% range  subject                                   id
+    2024-01-15        3              3-4             3              3-4  Release plan                              <plan@example.org>
+    2024-01-22        2              2-3             2              2-3  Typo in the manual                        <typo@example.net>
+
+    """
+  with_tool(() => {
+    expect run_command("scan january.mbox february.mbox")
+      == CommandResult { stdout, stderr: "census: read 6 messages\n" }
+  })
+}
+
 // Who is counted
 
 // The exact numbers of senders and participants, worked out from the samples alone.
