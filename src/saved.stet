@@ -13,8 +13,8 @@ import ./mail { Label }
 import ./roster { Fingerprint }
 
 // Change the number along with the hash, the normalizing or the choice of slots, since registers
-// that were filled in different ways would count everyone twice when they're merged. NOTES.md has
-// the small changes that kept it.
+// that were filled in different ways would count everyone twice when they're merged. The small
+// changes that kept it are in NOTES.md, under "Files from earlier versions".
 pub const signature = "mailbox census registers 1\n"
 
 type Entry =
