@@ -14,8 +14,8 @@
 4. The true count is inside the printed range about 19 times in 20.
 5. Memory holds the registers, the people files and one message, however large the archive is. It
    grows with the number of months and threads, and never with that of messages or people.
-6. An archive or a people file is never overwritten, and nor is any input. `--csv` only replaces an
-   empty file or an earlier CSV, and `--save` an empty file or saved registers. `merge --save` loses
+6. An archive, a people file or a named input is never overwritten. `--csv` only replaces an empty
+   file or an earlier CSV, and `--save` an empty file or saved registers. `merge --save` loses
    nothing from the file that it replaces, unless a scan saves there at the same instant.
 7. An unreadable file never passes for a whole one. A saved file that's damaged or cut short is
    refused. A mailbox that stops in the middle of a line is never counted without a warning, but
