@@ -190,6 +190,7 @@ proof fn only_the_first_word_changes(word: [Char], rest: [Char]) {
   require not rest.has('@'), not is_masked([' '] + rest)
   claim untagged(unmasked(word + [' '] + rest)) == untagged(unmasked(word)) + [' '] + rest
 
+  // The word has no space, so no mask begins in it.
   spec whole = word + [' '] + rest
   prove every at in 0..whole.size { not has_mask_at(whole, at) }
 }

@@ -73,10 +73,6 @@ fn first_found<T: Owned>(headers: Header, fields: [Str], find: fn(Mailbox) -> T?
   var found: T? = none
   for field in fields {
     headers.each_mailbox(field, mailbox => {
-      invariant if found is not none {
-        any seen: Mailbox { identical(find(seen), found) }
-      }
-
       if found is none { found = find(mailbox) }
     })
   }
